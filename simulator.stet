@@ -1,0 +1,110 @@
+// A mirror in memory, whose disks can be damaged at will.
+
+pub module
+
+import ./mirror { Mirror, Shape, Stamp, checksum }
+
+pub type Damage =
+  | flipped(Size)  // This bit of the copy is inverted, and reads still succeed.
+  | unreadable     // Reads fail until the copy is written again.
+  | dead           // Reads and writes fail for good.
+
+// The state of the place on a disk where one copy is kept.
+type Spot = sound | unreadable | dead
+
+pub type SimulatedMirror {
+  pub readonly shape: Shape,
+  stamps: List<Stamp?>,
+  writes: u64 = 0,
+
+  // These two hold all of the first disk's copies, then the second's, and so on.
+  spots: List<Spot>,
+  bytes: List<u8>,
+}
+
+// Returns a mirror in which every block is free.
+pub fn SimulatedMirror.new(shape: Shape) -> SimulatedMirror {
+  copies = shape.disks * shape.blocks
+  SimulatedMirror {
+    shape,
+    stamps: List<Stamp?>.filled(shape.blocks, none),
+    spots: List.filled(copies, Spot.sound),
+    bytes: List.filled(copies * shape.block_size, u8(0)),
+  }
+}
+
+// A foreground write, which allocates the block if it's free. A dead spot misses it.
+pub fn SimulatedMirror.write(edit self, block: Size, bytes: [u8]) {
+  require block < @shape.blocks, bytes.size == @shape.block_size
+
+  @writes += 1
+  @stamps[block] = Stamp { block, checksum: checksum(bytes), generation: @writes }
+  for disk in 0..@shape.disks { _ = @store(disk, block, bytes) }
+}
+
+pub fn SimulatedMirror.free(edit self, block: Size) {
+  require block < @shape.blocks
+
+  @stamps[block] = none
+}
+
+// Returns none if the block is free.
+pub fn SimulatedMirror.stamp(self, block: Size) -> Stamp? {
+  require block < @shape.blocks
+
+  @stamps[block]
+}
+
+// Returns what one disk holds for a block, right or wrong, or none if it can't be read.
+pub fn SimulatedMirror.peek(self, disk: Size, block: Size) -> [u8]? {
+  spot = @spot(disk, block)
+  if @spots[spot] is not :sound { return none }
+  @bytes[spot * @shape.block_size..(spot + 1) * @shape.block_size]
+}
+
+pub fn SimulatedMirror.damage(edit self, disk: Size, block: Size, damage: Damage) {
+  require if damage is :flipped(bit) { bit / 8 < @shape.block_size } else { true }
+
+  spot = @spot(disk, block)
+  match damage {
+    :flipped(bit) => @bytes[spot * @shape.block_size + bit / 8] ^= u8(1) << (bit % 8)
+    :unreadable => if @spots[spot] is :sound { @spots[spot] = :unreadable }
+    :dead => @spots[spot] = :dead
+  }
+}
+
+fn SimulatedMirror.spot(self, disk: Size, block: Size) -> Int {
+  require disk < @shape.disks, block < @shape.blocks
+
+  disk * @shape.blocks + block
+}
+
+// Returns false if the spot is dead.
+fn SimulatedMirror.store(edit self, disk: Size, block: Size, bytes: [u8]) -> Bool {
+  spot = @spot(disk, block)
+  if @spots[spot] is :dead { return false }
+  @spots[spot] = :sound
+  @bytes[spot * @shape.block_size..(spot + 1) * @shape.block_size].copy_from(bytes)
+  true
+}
+
+pub SimulatedMirror is Mirror {
+  fn first_allocated(self, start: Size, end: Size) -> Stamp? {
+    for block in start..end {
+      if @stamps[block] is some(stamp) { return stamp }
+    }
+
+    none
+  }
+
+  fn read(self, disk: Size, block: Size, edit buffer: [u8]) -> Mirror.read {
+    bytes = @peek(disk, block) else return :failed
+    buffer.copy_from(bytes)
+    :done
+  }
+
+  fn mend(edit self, disk: Size, stamp: Stamp, bytes: [u8]) -> Mirror.mend {
+    if @stamps[stamp.block] != stamp { return :stale }
+    if @store(disk, stamp.block, bytes) { :done } else { :failed }
+  }
+}
