@@ -1,0 +1,78 @@
+import ./simulator { SimulatedMirror }
+
+// Returns a pair of disks on which every block is allocated.
+fn full_mirror(blocks: Size) -> SimulatedMirror {
+  var disks = SimulatedMirror(Shape { disks: 2, blocks, block_size: 4 })
+  for block in 0..blocks { disks.write(block, u32(block).le_bytes()) }
+  disks
+}
+
+// Ticks until a pass is complete, and returns what was found.
+fn Scrubber.finish_pass(edit self) -> List<Finding> {
+  var findings = List<Finding>()
+  for _ in 0..10_000 {
+    tick = @tick()
+    findings.extend(tick.findings)
+    if tick.completed_pass { return findings }
+  }
+
+  panic("the pass didn't end")
+}
+
+test "a pass reads each copy of each allocated block, in the same order whatever the budget" {
+  var disks = full_mirror(7)
+  disks.free(5)
+  options = Options { read_budget: each(1, 2, 3, 100), skip_budget: each(1, 9), segment_blocks: 2 }
+  var scrubber = Scrubber(disks.shape, options)
+  with Mirror = edit disks {
+    expect scrubber.finish_pass().is_empty()
+    expect Mirror.read.calls.map(call => (Int(call.args.block), Int(call.args.disk)))
+      == [0, 1, 4, 2, 3, 6].flat_map(block => [(block, 0), (block, 1)])
+    expect Mirror.mend never called
+  }
+}
+
+test "a tick reads just what foreground traffic leaves of its budget" {
+  var disks = full_mirror(20), scrubber = Scrubber(disks.shape, Options { read_budget: 5 })
+  (foreground, expected) = each((0, 5), (1, 4), (4, 1), (5, 0), (6, 0), (1 << 56, 0))
+  with Mirror = edit disks {
+    expect scrubber.tick(foreground).reads == expected
+    expect Mirror.read.calls.size == expected
+  }
+}
+
+test "a pause in the middle of a block leaves the mirror alone, and loses no repair" {
+  var disks = full_mirror(4), scrubber = Scrubber(disks.shape, Options { read_budget: 1 })
+  disks.damage(0, 0, :flipped(0))
+  with Mirror = edit disks {
+    expect scrubber.tick() == Tick { reads: 1 }
+    scrubber.pause()
+    expect scrubber.tick() == Tick {}
+    expect Mirror.read.calls.size == 1 and Mirror.first_allocated.calls.size == 1
+    scrubber.resume()
+    expect scrubber.tick() == Tick { reads: 1, findings: [:mended(Spot { disk: 0, block: 0 })] }
+  }
+}
+
+test "the next pass finds damage that came after the last" {
+  var disks = full_mirror(4), scrubber = Scrubber(disks.shape)
+  expect (with Mirror = edit disks { scrubber.tick() }) == Tick { reads: 8, completed_pass: true }
+  for disk in 0..2 { disks.damage(disk, 2, :unreadable) }
+  expect (with Mirror = edit disks { scrubber.finish_pass() }) == [:lost(2)]
+}
+
+test "a tick on an empty mirror stops at its skip budget" {
+  var disks = SimulatedMirror(Shape { disks: 2, blocks: 64, block_size: 4 })
+  var scrubber = Scrubber(disks.shape, Options { skip_budget: 10, segment_blocks: 4 })
+  with Mirror = edit disks {
+    expect scrubber.tick() == Tick {} and Mirror.first_allocated.calls.size == 10
+    expect scrubber.tick() == Tick { completed_pass: true }
+  }
+}
+
+test "a mirror with no blocks has a pass in each tick" {
+  var disks = full_mirror(0), scrubber = Scrubber(disks.shape)
+  with Mirror = edit disks {
+    for _ in 0..2 { expect scrubber.tick() == Tick { completed_pass: true } }
+  }
+}
