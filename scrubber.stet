@@ -4,10 +4,13 @@ pub module
 
 import ./checker { Checker }
 import ./mirror { Mirror, Positive, Shape }
+import ./report as reports
 import ./route { Route }
 
 pub type Finding = checker.Finding
 pub type Spot = checker.Spot
+pub type Report = reports.Report
+pub type Tally = reports.Tally
 
 pub data Options {
   // The most reads that a tick may make. Reading one copy of one block counts as one.
@@ -33,6 +36,7 @@ pub type Scrubber {
   pub readonly shape: Shape,
   pub readonly options: Options,
   pub readonly is_paused: Bool = false,
+  pub readonly report: Report,
   route: Route,
   checker: Checker,
 
@@ -43,7 +47,13 @@ pub type Scrubber {
 // Every tick has to be given the same mirror, which has this shape.
 pub fn Scrubber.new(shape: Shape, options: Options = Options {}) -> Scrubber {
   segments = shape.blocks.ceil_div(options.segment_blocks)
-  Scrubber { shape, options, route: Route(segments), checker: Checker(shape) }
+  Scrubber {
+    shape,
+    options,
+    report: Report { blocks: shape.blocks },
+    route: Route(segments),
+    checker: Checker(shape),
+  }
 }
 
 // Until `resume`, ticks leave the mirror alone. The pass keeps its place.
@@ -57,7 +67,7 @@ pub fn Scrubber.tick(edit self, foreground: Size = 0) -> Tick uses mirror.Mirror
   var tick = Tick {}, skips = 0
   allowance = @options.read_budget - foreground
   if @is_paused or allowance <= 0 { return tick }
-  if @route.is_finished() { @route.restart() }
+  if @route.is_finished() { @start_pass() }
 
   while tick.reads < allowance and skips < @options.skip_budget and not @route.is_finished() {
     if @checker.check is none { @find_block() }
@@ -65,14 +75,28 @@ pub fn Scrubber.tick(edit self, foreground: Size = 0) -> Tick uses mirror.Mirror
       skips += 1
     } else {
       tick.reads += 1
-      _ = @checker.read_next(edit tick.findings)
+      @report.count_read(@checker.read_next(edit tick.findings))
     }
 
     if @checker.check is none and @unchecked().is_empty() { @finish_segment() }
   }
 
   tick.completed_pass = @route.is_finished()
+  if tick.completed_pass { @report.completed_passes += 1 }
+  for finding in tick.findings { @report.count_finding(finding) }
   tick
+}
+
+// Whether the latest pass has covered the segment that this block is in.
+pub fn Scrubber.has_covered(self, block: Size) -> Bool {
+  require block < @shape.blocks
+
+  @route.has_covered(block / @options.segment_blocks)
+}
+
+fn Scrubber.start_pass(edit self) {
+  @route.restart()
+  @report.start_pass()
 }
 
 // The blocks start..end.
@@ -100,6 +124,7 @@ fn Scrubber.find_block(edit self) {
 }
 
 fn Scrubber.finish_segment(edit self) {
+  @report.covered_blocks += @offset
   @route.advance()
   @offset = 0
 }

@@ -76,3 +76,45 @@ test "a mirror with no blocks has a pass in each tick" {
     for _ in 0..2 { expect scrubber.tick() == Tick { completed_pass: true } }
   }
 }
+
+test "the report gives the coverage so far" {
+  var disks = full_mirror(7)
+  var scrubber = Scrubber(disks.shape, Options { read_budget: 5, segment_blocks: 2 })
+  for expected in ["##.....", "##..##.", "#######", "##....."] {
+    with Mirror = edit disks { _ = scrubber.tick() }
+    covered = List.filled_by(7, block => if scrubber.has_covered(block) { "#" } else { "." })
+    expect covered.join("") == expected
+    expect scrubber.report.covered_blocks == expected.count("#")
+  }
+}
+
+test "the report counts repairs and losses, for the latest pass and for all of them" {
+  var disks = full_mirror(4), scrubber = Scrubber(disks.shape)
+  disks.damage(0, 0, :flipped(31))
+  disks.damage(1, 1, :dead)
+  for disk in 0..2 { disks.damage(disk, 3, :flipped(disk)) }
+  with Mirror = edit disks {
+    _ = scrubber.finish_pass()
+    expect "{scrubber.report}" == "4 of 4 blocks covered in 8 reads: 1 mended, 1 unmended, 1 lost"
+    _ = scrubber.finish_pass()
+  }
+
+  expect scrubber.report == Report {
+    completed_passes: 2,
+    covered_blocks: 4,
+    blocks: 4,
+    latest_pass: Tally { reads: 8, checked: 4, unmended: 1, lost: 1 },
+    all_passes: Tally { reads: 16, checked: 8, mended: 1, unmended: 2, lost: 2 },
+  }
+}
+
+test "a block that's written in every tick doesn't hold up the pass" {
+  var disks = full_mirror(1), scrubber = Scrubber(disks.shape, Options { read_budget: 1 })
+  for text in ["one!", "two!"] {
+    disks.write(0, text)
+    with Mirror = edit disks { _ = scrubber.tick() }
+  }
+
+  expect scrubber.report.completed_passes == 1
+  expect scrubber.report.latest_pass == Tally { reads: 2, checked: 1, overtaken: 1 }
+}

@@ -1,0 +1,63 @@
+// What a scrubber has done so far.
+
+import ./checker { Finding, Verdict }
+
+pub data Tally {
+  reads: Int = 0,
+  checked: Int = 0,    // Checks of a block, each of which read every copy.
+  overtaken: Int = 0,  // Those of them that a foreground write or a free made pointless.
+  mended: Int = 0,     // Bad copies that were overwritten.
+  unmended: Int = 0,   // Bad copies that couldn't be written.
+  lost: Int = 0,       // Blocks with no good copy.
+}
+
+pub data Report {
+  completed_passes: Int = 0,
+
+  // How many of the mirror's blocks, allocated or free, are in the segments that the latest pass
+  // has covered. That's the pass that's under way, or else the one that was just completed.
+  covered_blocks: Int = 0,
+  blocks: Size,
+
+  latest_pass: Tally = Tally {},
+
+  // Damage that can't be mended is counted again by each pass.
+  all_passes: Tally = Tally {},
+}
+
+Report is Shown {
+  fn text(self) -> Text {
+    pass = @latest_pass
+    "{@covered_blocks} of {@blocks} blocks covered in {pass.reads} reads: "
+      + "{pass.mended} mended, {pass.unmended} unmended, {pass.lost} lost"
+  }
+}
+
+internal fn Report.start_pass(edit self) {
+  @covered_blocks = 0
+  @latest_pass = Tally {}
+}
+
+internal fn Report.count_read(edit self, verdict: Verdict?) {
+  @latest_pass.count_read(verdict)
+  @all_passes.count_read(verdict)
+}
+
+internal fn Report.count_finding(edit self, finding: Finding) {
+  @latest_pass.count_finding(finding)
+  @all_passes.count_finding(finding)
+}
+
+fn Tally.count_read(edit self, verdict: Verdict?) {
+  @reads += 1
+  if verdict is not none { @checked += 1 }
+  if verdict is some(:overtaken) { @overtaken += 1 }
+}
+
+fn Tally.count_finding(edit self, finding: Finding) {
+  match finding {
+    :mended(_) => @mended += 1
+    :unmended(_) => @unmended += 1
+    :lost(_) => @lost += 1
+  }
+}
