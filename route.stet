@@ -3,14 +3,81 @@
 // The patrol counts its steps, and reverses the count's bits to get a segment: 0, 4, 2, 6, 1, 5, 3,
 // 7. So each step halves one of the largest gaps that are left. A region is a power of two of
 // segments, so the patrol samples every region once before it samples any twice.
+//
+// Damage interrupts the patrol with a search. That grows outward from the damage, until it has
+// checked each damaged region and the region on either side.
+
+import bitset { BitSet }
+
+pub type PowerOfTwo = Size where it >= 1 and it.is_power_of_two()
 
 // How many bits a segment's number takes.
 type Width = Int where 0 <= it <= 56
 
-pub type Route { segments: Size, width: Width, steps: Size = 0 }
+type Search {
+  // The segments start..end have been checked, and `next` is just before or just after them.
+  start: Size,
+  end: Size,
+  next: Size,
+  first_damaged: Size,
+  last_damaged: Size,
+}
 
-pub fn Route.new(segments: Size) -> Route {
-  Route { segments, width: u64(max(segments - 1, 0)).bit_width() }
+pub type Route {
+  segments: Size,
+  region_segments: PowerOfTwo,
+  width: Width,
+  steps: Size = 0,
+  search: Search? = none,
+
+  // The regions that this pass's finished searches have checked in full. The patrol skips them.
+  searched: BitSet = BitSet(),
+
+  // Those of them that had damage. No later search enters one, or it would take what couldn't be
+  // mended for fresh damage, report it again and go over the same ground.
+  damaged: BitSet = BitSet(),
+}
+
+pub fn Route.new(segments: Size, region_segments: PowerOfTwo) -> Route {
+  Route { segments, region_segments, width: u64(max(segments - 1, 0)).bit_width() }
+}
+
+pub fn Route.restart(edit self) {
+  @steps = 0
+  @search = none
+  @searched.clear()
+  @damaged.clear()
+}
+
+pub fn Route.is_finished(self) -> Bool { @steps == 1 << @width and @search is none }
+
+// Returns the segment to check now, or none if this step has nothing to check.
+pub fn Route.current(self) -> Size? {
+  if @search is some(search) { return search.next }
+  segment = staggered(@steps, @width)
+  if segment < @segments and not @searched.has(@region(segment)) { segment } else { none }
+}
+
+// Moves on, once the current segment has been checked.
+pub fn Route.advance(edit self, found_damage: Bool) {
+  require not @is_finished()
+
+  if @search is some(search) {
+    @go_on(search.with_next_checked(found_damage))
+    return
+  }
+
+  checked = @current()
+  @steps += 1
+  if found_damage and checked is some(at) {
+    @go_on(Search { start: at, end: at + 1, next: at, first_damaged: at, last_damaged: at })
+  }
+}
+
+pub fn Route.has_covered(self, segment: Size) -> Bool {
+  staggered(segment, @width) < @steps
+    or @searched.has(@region(segment))
+    or (@search is some(search) and search.start <= segment < search.end)
 }
 
 // Reverses the low bits of a number. It maps a step to its segment, and a segment to its step.
@@ -18,21 +85,35 @@ fn staggered(number: Size, width: Width) -> Size {
   if width == 0 { 0 } else { Int(u64(number).reverse_bits() >> (64 - width)) }
 }
 
-pub fn Route.is_finished(self) -> Bool { @steps == 1 << @width }
+fn Route.region(self, segment: Size) -> Size { segment / @region_segments }
 
-// Returns the segment to check now, or none if this step has nothing to check.
-pub fn Route.current(self) -> Size? {
-  segment = staggered(@steps, @width)
-  if segment < @segments { segment } else { none }
+fn Search.with_next_checked(self, found_damage: Bool) -> Search {
+  Search {
+    start: min(@start, @next),
+    end: max(@end, @next + 1),
+    next: @next,
+    first_damaged: if found_damage { min(@first_damaged, @next) } else { @first_damaged },
+    last_damaged: if found_damage { max(@last_damaged, @next) } else { @last_damaged },
+  }
 }
 
-// Moves on, once the current segment has been checked.
-pub fn Route.advance(edit self) {
-  require not @is_finished()
-
-  @steps += 1
+// Picks the search's next segment, on the side that's nearer to damage, or else ends the search.
+fn Route.go_on(edit self, search: Search) {
+  Search { start, end, first_damaged, last_damaged, .. } = search
+  can_go_down = start > 0 and @is_worth_searching(start - 1, first_damaged)
+  can_go_up = end < @segments and @is_worth_searching(end, last_damaged)
+  if can_go_up and (not can_go_down or end - last_damaged <= first_damaged - (start - 1)) {
+    @search = Search { ..search, next: end }
+  } else if can_go_down {
+    @search = Search { ..search, next: start - 1 }
+  } else {
+    @search = none
+    for region in @region(start)..@region(end - 1) + 1 { @searched.add(region) }
+    for region in @region(first_damaged)..@region(last_damaged) + 1 { @damaged.add(region) }
+  }
 }
 
-pub fn Route.has_covered(self, segment: Size) -> Bool { staggered(segment, @width) < @steps }
-
-pub fn Route.restart(edit self) { @steps = 0 }
+fn Route.is_worth_searching(self, segment: Size, nearest_damaged: Size) -> Bool {
+  region = @region(segment)
+  (region - @region(nearest_damaged)).abs() <= 1 and not @damaged.has(region)
+}

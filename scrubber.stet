@@ -9,6 +9,7 @@ import ./route { Route }
 
 pub type Finding = checker.Finding
 pub type Spot = checker.Spot
+pub type PowerOfTwo = route.PowerOfTwo
 pub type Report = reports.Report
 pub type Tally = reports.Tally
 
@@ -22,6 +23,10 @@ pub data Options {
 
   // A segment is a run of blocks that are read in order, to save on seeks.
   segment_blocks: Positive = 256,
+
+  // A region is a run of segments. Damage starts a search of its region and the two beside it, and
+  // the scrubber keeps two bits for each.
+  region_segments: PowerOfTwo = 128,
 }
 
 pub data Tick {
@@ -42,6 +47,7 @@ pub type Scrubber {
 
   // How many blocks of the route's current segment have been started on, or found to be free.
   offset: Size = 0,
+  is_segment_damaged: Bool = false,
 }
 
 // Every tick has to be given the same mirror, which has this shape.
@@ -51,7 +57,7 @@ pub fn Scrubber.new(shape: Shape, options: Options = Options {}) -> Scrubber {
     shape,
     options,
     report: Report { blocks: shape.blocks },
-    route: Route(segments),
+    route: Route(segments, options.region_segments),
     checker: Checker(shape),
   }
 }
@@ -75,7 +81,9 @@ pub fn Scrubber.tick(edit self, foreground: Size = 0) -> Tick uses mirror.Mirror
       skips += 1
     } else {
       tick.reads += 1
-      @report.count_read(@checker.read_next(edit tick.findings))
+      verdict = @checker.read_next(edit tick.findings)
+      if verdict is some(:damaged) { @is_segment_damaged = true }
+      @report.count_read(verdict)
     }
 
     if @checker.check is none and @unchecked().is_empty() { @finish_segment() }
@@ -124,7 +132,12 @@ fn Scrubber.find_block(edit self) {
 }
 
 fn Scrubber.finish_segment(edit self) {
-  @report.covered_blocks += @offset
-  @route.advance()
+  // A search goes back over segments that were covered before, and those only count once.
+  if @route.current() is some(segment) and not @route.has_covered(segment) {
+    @report.covered_blocks += @offset
+  }
+
+  @route.advance(@is_segment_damaged)
   @offset = 0
+  @is_segment_damaged = false
 }

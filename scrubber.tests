@@ -118,3 +118,23 @@ test "a block that's written in every tick doesn't hold up the pass" {
   expect scrubber.report.completed_passes == 1
   expect scrubber.report.latest_pass == Tally { reads: 2, checked: 1, overtaken: 1 }
 }
+
+test "a scratch is mended soon after the patrol touches it" {
+  var disks = full_mirror(1024)
+  for block in 700..712 { disks.damage(1, block, :unreadable) }
+  options = Options { read_budget: 8, segment_blocks: 4, region_segments: 8 }
+  var scrubber = Scrubber(disks.shape, options)
+
+  // The patrol gets to block 704 at its 14th step, and a tick has time for one segment.
+  mended = with Mirror = edit disks { List.filled_by(17, _ => scrubber.tick().findings.size) }
+  expect mended == List.filled(13, 0) + [4, 4, 0, 4]
+}
+
+test "a disk that's all dead is read once, and reported once for each block" {
+  var disks = full_mirror(100)
+  for block in 0..100 { disks.damage(0, block, :dead) }
+  var scrubber = Scrubber(disks.shape, Options { segment_blocks: 3, region_segments: 4 })
+  with Mirror = edit disks { _ = scrubber.finish_pass() }
+  expect scrubber.report.latest_pass == Tally { reads: 200, checked: 100, unmended: 100 }
+  expect scrubber.report.covered_blocks == 100
+}
