@@ -1,0 +1,152 @@
+// Checks the rules in NOTES.md on a mirror that others write, free and damage at any moment, even
+// between two calls that the scrubber makes for the same block.
+import random
+import scrubber { Options, Scrubber }
+import scrubber/mirror { Mirror, Shape, Stamp }
+import scrubber/simulator { SimulatedMirror }
+
+// What the test knows about a block.
+data Truth {
+  written: List<u8>? = none,  // The last foreground write, unless the block is free.
+  is_owed: Bool = false,      // Whether it has been allocated since the pass began.
+  disks_read: Set<Int> = Set(),
+
+  // The disks whose copy was read while it was bad, and hasn't been written or reported since.
+  seen_bad: Set<Int> = Set(),
+}
+
+type BusyMirror {
+  disks: SimulatedMirror,
+  truths: List<Truth>,
+  rng: random.Rng,
+  busyness: F64,
+  reads: Int = 0,
+  last_block: Size = 0,
+  mends: Int = 0,
+  hopeless: Set<Int> = Set(),  // Blocks whose copies were all seen to be bad, in this pass.
+  refused: Set<(Int, Int)> = Set(),
+}
+
+fn BusyMirror.write(edit self, block: Size) {
+  bytes = @rng.bytes(@disks.shape.block_size)
+  @disks.write(block, bytes)
+  @truths[block].written = bytes
+  @truths[block].seen_bad.clear()
+}
+
+// Lets the others act. Half the time, they pick the block that the scrubber is on.
+fn BusyMirror.interfere(edit self) {
+  shape = @disks.shape
+  while @rng.chance(@busyness) {
+    block = if @rng.chance(0.5) { @last_block } else { @rng.below(shape.blocks) }
+    disk = @rng.below(shape.disks)
+    match @rng.below(16) {
+      0..=5 => @write(block)
+      6..=10 => @disks.damage(disk, block, :flipped(@rng.below(8 * shape.block_size)))
+      11..=13 => @disks.damage(disk, block, :unreadable)
+      14 => @disks.damage(disk, block, :dead)
+      else => {
+        @disks.free(block)
+        @truths[block] = Truth {}
+      }
+    }
+  }
+}
+
+BusyMirror is Mirror {
+  fn first_allocated(edit self, start: Size, end: Size) -> Stamp? {
+    @interfere()
+    with Mirror = edit @disks { Mirror.first_allocated(start, end) }
+  }
+
+  fn read(edit self, disk: Size, block: Size, edit buffer: [u8]) -> Mirror.read {
+    @last_block = block
+    @interfere()
+    @reads += 1
+    answer = with Mirror = edit @disks { Mirror.read(disk, block, edit buffer) }
+    edit truth = @truths[block]
+    truth.disks_read.add(disk)
+    if truth.written is some(written) and (answer is :failed or buffer != written[..]) {
+      truth.seen_bad.add(disk)
+      if truth.seen_bad.size == @disks.shape.disks { @hopeless.add(block) }
+    }
+
+    answer
+  }
+
+  fn mend(edit self, disk: Size, stamp: Stamp, bytes: [u8]) -> Mirror.mend {
+    @interfere()
+    answer = with Mirror = edit @disks { Mirror.mend(disk, stamp, bytes) }
+    if answer is :failed { @refused.add((disk, stamp.block)) }
+    if answer is :done {
+      // Rules 1 and 2. Nor is a good copy put at risk by a write that it doesn't need.
+      expect @truths[stamp.block].written == copy bytes
+      expect @truths[stamp.block].seen_bad.has(disk)
+      @truths[stamp.block].seen_bad.swap_remove(disk)
+      @mends += 1
+    }
+
+    answer
+  }
+}
+
+// Makes one tick, which may be paused or crowded out, and returns whether it completed a pass.
+fn checked_tick(edit patrol: Scrubber, edit busy: BusyMirror) -> Bool {
+  if busy.rng.chance(0.2) { patrol.pause() } else { patrol.resume() }
+  budget = patrol.options.read_budget
+  foreground = busy.rng.below(budget + 2)
+  busy.reads = 0
+  tick = with Mirror = edit busy { patrol.tick(foreground) }
+
+  // Rule 4.
+  expect busy.reads == tick.reads
+  expect busy.reads <= if patrol.is_paused { 0 } else { max(budget - foreground, 0) }
+
+  // Rule 5.
+  for finding in tick.findings {
+    match finding {
+      :lost(block) => expect busy.hopeless.has(block)
+      :unmended(spot) => expect busy.refused.has((spot.disk, spot.block))
+      :mended(_) => {}
+    }
+  }
+
+  tick.completed_pass
+}
+
+test "the rules hold whatever the mirror's other users do" (seed: u64) {
+  var rng = random.new(seed)
+  shape = Shape { disks: 1 + rng.below(3), blocks: 1 + rng.below(40), block_size: 8 }
+  var patrol = Scrubber(shape, Options {
+    read_budget: 1 + rng.below(8),
+    skip_budget: 1 + rng.below(4),
+    segment_blocks: 1 + rng.below(4),
+    region_segments: 1 << rng.below(3),
+  })
+
+  busyness = 0.6 * rng.float()
+  truths = List.filled(shape.blocks, Truth {})
+  var busy = BusyMirror { disks: SimulatedMirror(shape), truths, rng, busyness }
+  for block in 0..shape.blocks {
+    if busy.rng.chance(0.8) { busy.write(block) }
+  }
+
+  for _ in 0..3 {
+    busy.hopeless.clear()
+    for edit truth in busy.truths {
+      truth = Truth { written: truth.written, is_owed: truth.written is not none }
+    }
+
+    var ticks = 0
+    while not checked_tick(edit patrol, edit busy) {
+      ticks += 1
+      expect ticks < 10_000  // Rule 6.
+    }
+
+    // Rule 3.
+    expect busy.truths.all(truth => not truth.is_owed or truth.disks_read.size == shape.disks)
+    expect patrol.report.covered_blocks == shape.blocks
+    expect patrol.report.latest_pass.reads <= 3 * shape.blocks * shape.disks
+    expect patrol.report.all_passes.mended == busy.mends
+  }
+}

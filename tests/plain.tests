@@ -1,0 +1,76 @@
+// Compares the scrubber with the plainest one, which goes through the blocks in order, and knows
+// what each should hold without any checksum.
+import random
+import scrubber { Finding, Options, Scrubber, Spot }
+import scrubber/mirror { Mirror, Shape }
+import scrubber/simulator { Damage, SimulatedMirror }
+
+data Copy { bytes: List<u8>?, is_dead: Bool }
+data Block { written: List<u8>?, copies: List<Copy> }
+
+fn plain_scrub(edit blocks: [Block]) -> List<Finding> {
+  var findings = List<Finding>()
+  for block in 0..blocks.size {
+    written = blocks[block].written else continue
+    if blocks[block].copies.all(each => each.bytes != written) {
+      findings.push(:lost(block))
+      continue
+    }
+
+    for disk in 0..blocks[block].copies.size {
+      if blocks[block].copies[disk].is_dead {
+        findings.push(:unmended(Spot { disk, block }))
+      } else if blocks[block].copies[disk].bytes != written {
+        blocks[block].copies[disk].bytes = written
+        findings.push(:mended(Spot { disk, block }))
+      }
+    }
+  }
+
+  findings
+}
+
+// Writes most blocks, frees a few again, and damages some of the copies.
+fn fill(edit disks: SimulatedMirror, edit rng: random.Rng) -> List<Block> {
+  damage_rate = rng.float() * rng.float()
+  List.filled_by(disks.shape.blocks, block => {
+    bytes = rng.bytes(disks.shape.block_size)
+    disks.write(block, bytes)
+    is_free = rng.chance(0.3)
+    if is_free { disks.free(block) }
+    copies = List.filled_by(disks.shape.disks, disk => {
+      kinds: List<Damage> = [:flipped(rng.below(8 * bytes.size)), :unreadable, :dead]
+      damage = if rng.chance(damage_rate) { rng.choice(kinds) } else { none }
+      if damage is some(kind) { disks.damage(disk, block, kind) }
+      Copy { bytes: disks.peek(disk, block).map(held => copy held), is_dead: damage is some(:dead) }
+    })
+
+    Block { written: if is_free { none } else { bytes }, copies }
+  })
+}
+
+test "each pass finds what a plain scrub does, and leaves the same bytes" (seed: u64) {
+  var rng = random.new(seed)
+  shape = Shape { disks: 1 + rng.below(4), blocks: rng.below(90), block_size: 1 + rng.below(40) }
+  var disks = SimulatedMirror(shape), blocks = fill(edit disks, edit rng)
+  var patrol = Scrubber(shape, Options {
+    read_budget: 1 + rng.below(12),
+    segment_blocks: 1 + rng.below(5),
+    region_segments: 1 << rng.below(4),
+  })
+
+  for pass in 1..=2 {
+    var findings = List<Finding>()
+    while patrol.report.completed_passes < pass {
+      with Mirror = edit disks { findings.extend(patrol.tick().findings) }
+    }
+
+    expected = plain_scrub(edit blocks)
+    expect findings.size == expected.size and expected.all(finding => findings.has(finding))
+    for block, model in blocks {
+      for disk, held in model.copies {
+        expect disks.peek(disk, block).map(bytes => copy bytes) == held.bytes
+      }
+    }
+  }
+}
