@@ -1,5 +1,6 @@
 // Checks one block, a copy at a time, so that a check can stop after any read and go on later.
 
+import crc
 import ./mirror { Mirror, Shape, Stamp, checksum }
 
 pub type Finding =
@@ -26,6 +27,7 @@ pub type Checker {
   has_good: Bool = false,
   spare: List<u8>,
 }
+  claim if @check is some(check) and @has_good { crc.crc32c(0, @good) == check.stamp.checksum }
 
 pub fn Checker.new(shape: Shape) -> Checker {
   buffer = List.filled(shape.block_size, u8(0))
@@ -40,6 +42,8 @@ pub fn Checker.start(edit self, stamp: Stamp) {
 
 // Makes exactly one read. After the block's last copy, it mends what it can and gives its verdict.
 pub fn Checker.read_next(edit self, edit findings: List<Finding>) -> Verdict? {
+  claim Mirror.read.calls.size == 1
+
   Check { stamp, next_disk: disk } = @check else panic("a check has been started")
   passes = if @has_good {
     read_passes(disk, stamp, edit @spare)

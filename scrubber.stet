@@ -2,6 +2,7 @@
 
 pub module
 
+import crc
 import ./checker { Checker }
 import ./mirror { Mirror, Positive, Shape }
 import ./report as reports
@@ -70,6 +71,21 @@ pub fn Scrubber.resume(edit self) { @is_paused = false }
 // Scrubs with what's left of the read budget after `foreground`, which is the number of reads and
 // writes that other users of the mirror need in this tick.
 pub fn Scrubber.tick(edit self, foreground: Size = 0) -> Tick uses mirror.Mirror {
+  // The budget is never exceeded, and foreground traffic comes out of it first.
+  claim Mirror.read.calls.size <= max(old @options.read_budget - foreground, 0)
+  claim result.reads == Mirror.read.calls.size
+  claim if old @is_paused or foreground >= old @options.read_budget {
+    Mirror.read never called and Mirror.mend never called and Mirror.first_allocated never called
+  }
+
+  // Only bytes that pass the block's checksum are written, and only under the stamp that the mirror
+  // has just given, so that it can refuse them if there has been a write since.
+  claim before Mirror.mend(_, stamp, bytes) {
+    crc.crc32c(0, bytes) == stamp.checksum
+      and last Mirror.first_allocated returned some(latest)
+      and latest == stamp
+  }
+
   var tick = Tick {}, skips = 0
   allowance = @options.read_budget - foreground
   if @is_paused or allowance <= 0 { return tick }

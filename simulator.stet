@@ -21,6 +21,11 @@ pub type SimulatedMirror {
   spots: List<Spot>,
   bytes: List<u8>,
 }
+  claim @stamps.size == @shape.blocks
+  claim every block, entry in @stamps {
+    if entry is some(stamp) { stamp.block == block and stamp.generation <= @writes }
+  }
+  claim every method { @writes >= old @writes }
 
 // Returns a mirror in which every block is free.
 pub fn SimulatedMirror.new(shape: Shape) -> SimulatedMirror {
@@ -36,6 +41,9 @@ pub fn SimulatedMirror.new(shape: Shape) -> SimulatedMirror {
 // A foreground write, which allocates the block if it's free. A dead spot misses it.
 pub fn SimulatedMirror.write(edit self, block: Size, bytes: [u8]) {
   require block < @shape.blocks, bytes.size == @shape.block_size
+
+  // The block gets a generation that no stamp has had.
+  claim @stamp(block) is some(stamp) and stamp.generation > old @writes
 
   @writes += 1
   @stamps[block] = Stamp { block, checksum: checksum(bytes), generation: @writes }
@@ -104,6 +112,11 @@ pub SimulatedMirror is Mirror {
   }
 
   fn mend(edit self, disk: Size, stamp: Stamp, bytes: [u8]) -> Mirror.mend {
+    // A newer write is never overwritten.
+    claim if (old self).stamp(stamp.block) != stamp {
+      result is :stale and identical(self, old self)
+    }
+
     if @stamps[stamp.block] != stamp { return :stale }
     if @store(disk, stamp.block, bytes) { :done } else { :failed }
   }
