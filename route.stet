@@ -24,7 +24,7 @@ type Search {
 }
 
 pub type Route {
-  segments: Size,
+  pub readonly segments: Size,
   region_segments: PowerOfTwo,
   width: Width,
   steps: Size = 0,
@@ -37,19 +37,41 @@ pub type Route {
   // mended for fresh damage, report it again and go over the same ground.
   damaged: BitSet = BitSet(),
 }
+  claim @segments <= 1 << @width and @steps <= 1 << @width
+  claim every region: Int {
+    if @damaged.has(region) { @searched.has(region) }
+  }
+  claim if @search is some(search) {
+    @is_in_bounds(search)
+      and ((search.next == search.start - 1
+          and @is_worth_searching(search.next, search.first_damaged))
+        or (search.next == search.end < @segments
+          and @is_worth_searching(search.next, search.last_damaged)))
+  }
 
 pub fn Route.new(segments: Size, region_segments: PowerOfTwo) -> Route {
+  claim result.segments == segments and not result.is_finished()
+  claim every segment in 0..segments { not result.has_covered(segment) }
+
   Route { segments, region_segments, width: u64(max(segments - 1, 0)).bit_width() }
 }
 
 pub fn Route.restart(edit self) {
+  claim every segment in 0..@segments { not @has_covered(segment) }
+
   @steps = 0
   @search = none
   @searched.clear()
   @damaged.clear()
 }
 
-pub fn Route.is_finished(self) -> Bool { @steps == 1 << @width and @search is none }
+pub fn Route.is_finished(self) -> Bool {
+  claim if result {
+    every segment in 0..@segments { @has_covered(segment) }
+  }
+
+  @steps == 1 << @width and @search is none
+}
 
 // Returns the segment to check now, or none if this step has nothing to check.
 pub fn Route.current(self) -> Size? {
@@ -62,11 +84,17 @@ pub fn Route.current(self) -> Size? {
 pub fn Route.advance(edit self, found_damage: Bool) {
   require not @is_finished()
 
+  // The only segment that can become covered is the one that was just checked.
+  claim every segment in 0..@segments {
+    @has_covered(segment) == ((old self).has_covered(segment) or (old self).current() == segment)
+  }
+
   if @search is some(search) {
     @go_on(search.with_next_checked(found_damage))
     return
   }
 
+  proof staggering_undoes_itself(@width)
   checked = @current()
   @steps += 1
   if found_damage and checked is some(at) {
@@ -75,14 +103,23 @@ pub fn Route.advance(edit self, found_damage: Bool) {
 }
 
 pub fn Route.has_covered(self, segment: Size) -> Bool {
-  staggered(segment, @width) < @steps
-    or @searched.has(@region(segment))
+  staggered(segment, @width) < @steps or @is_searched(segment)
+}
+
+fn Route.is_searched(self, segment: Size) -> Bool {
+  @searched.has(@region(segment))
     or (@search is some(search) and search.start <= segment < search.end)
 }
 
 // Reverses the low bits of a number. It maps a step to its segment, and a segment to its step.
 fn staggered(number: Size, width: Width) -> Size {
+  claim result < 1 << width
+
   if width == 0 { 0 } else { Int(u64(number).reverse_bits() >> (64 - width)) }
+}
+
+proof fn staggering_undoes_itself(width: Width) {
+  claim every number in 0..1 << width { staggered(staggered(number, width), width) == number }
 }
 
 fn Route.region(self, segment: Size) -> Size { segment / @region_segments }
@@ -99,6 +136,12 @@ fn Search.with_next_checked(self, found_damage: Bool) -> Search {
 
 // Picks the search's next segment, on the side that's nearer to damage, or else ends the search.
 fn Route.go_on(edit self, search: Search) {
+  proved require @is_in_bounds(search)
+  claim every segment in 0..@segments {
+    @is_searched(segment)
+      == (old @searched.has(@region(segment)) or search.start <= segment < search.end)
+  }
+
   Search { start, end, first_damaged, last_damaged, .. } = search
   can_go_down = start > 0 and @is_worth_searching(start - 1, first_damaged)
   can_go_up = end < @segments and @is_worth_searching(end, last_damaged)
@@ -107,13 +150,33 @@ fn Route.go_on(edit self, search: Search) {
   } else if can_go_down {
     @search = Search { ..search, next: start - 1 }
   } else {
-    @search = none
-    for region in @region(start)..@region(end - 1) + 1 { @searched.add(region) }
-    for region in @region(first_damaged)..@region(last_damaged) + 1 { @damaged.add(region) }
+    @end_search(search)
+  }
+}
+
+fn Route.end_search(edit self, search: Search) {
+  proved require @is_in_bounds(search)
+  claim @search is none
+  claim every region: Int {
+    @searched.has(region)
+      == (old @searched.has(region) or @region(search.start) <= region <= @region(search.end - 1))
+  }
+
+  @search = none
+  for region in @region(search.start)..@region(search.end - 1) + 1 { @searched.add(region) }
+  for region in @region(search.first_damaged)..@region(search.last_damaged) + 1 {
+    @damaged.add(region)
   }
 }
 
 fn Route.is_worth_searching(self, segment: Size, nearest_damaged: Size) -> Bool {
   region = @region(segment)
   (region - @region(nearest_damaged)).abs() <= 1 and not @damaged.has(region)
+}
+
+// Whether a search has checked its damage, and has stayed in the regions that it may enter.
+spec fn Route.is_in_bounds(self, search: Search) -> Bool {
+  search.start <= search.first_damaged <= search.last_damaged < search.end <= @segments
+    and @is_worth_searching(search.start, search.first_damaged)
+    and @is_worth_searching(search.end - 1, search.last_damaged)
 }
