@@ -18,7 +18,7 @@ pub type Verdict = healthy | damaged | overtaken
 pub type Check { pub readonly stamp: Stamp, pub readonly next_disk: Size = 0 }
 
 pub type Checker {
-  disks: Size,
+  pub readonly disks: Size,
   pub readonly check: Check? = none,
   bad_disks: List<Size> = [],
 
@@ -43,6 +43,14 @@ pub fn Checker.start(edit self, stamp: Stamp) {
 // Makes exactly one read. After the block's last copy, it mends what it can and gives its verdict.
 pub fn Checker.read_next(edit self, edit findings: List<Finding>) -> Verdict? {
   claim Mirror.read.calls.size == 1
+  claim if old @check is some(check) {
+    Mirror.read(check.next_disk, check.stamp.block) called
+      and if @check is some(later) {
+        later.stamp == check.stamp and later.next_disk == check.next_disk + 1
+      } else {
+        check.next_disk + 1 >= @disks
+      }
+  }
 
   Check { stamp, next_disk: disk } = @check else panic("a check has been started")
   passes = if @has_good {

@@ -50,9 +50,20 @@ pub type Scrubber {
   offset: Size = 0,
   is_segment_damaged: Bool = false,
 }
+  claim @checker.disks == @shape.disks
+  claim @route.segments == @shape.blocks.ceil_div(@options.segment_blocks)
+  claim if @route.is_finished() { @offset == 0 }
+  claim if @route.current() is some(segment) {
+    segment * @options.segment_blocks + @offset <= @shape.blocks
+  }
+  claim if @checker.check is some(check) {
+    @offset > 0 and check.stamp.block == @unchecked().start - 1
+  }
 
 // Every tick has to be given the same mirror, which has this shape.
 pub fn Scrubber.new(shape: Shape, options: Options = Options {}) -> Scrubber {
+  claim result.shape == shape and result.is_between_passes()
+
   segments = shape.blocks.ceil_div(options.segment_blocks)
   Scrubber {
     shape,
@@ -86,20 +97,32 @@ pub fn Scrubber.tick(edit self, foreground: Size = 0) -> Tick uses mirror.Mirror
       and latest == stamp
   }
 
+  // A pass only gets past a copy by reading it, or by being told that its block is free, and it's
+  // only complete once it's past them all.
+  claim every block in 0..@shape.blocks {
+    every disk in 0..@shape.disks {
+      if @is_past(disk, block) or result.completed_pass {
+        (old self).is_past(disk, block) or is_accounted_for(disk, block)
+      }
+    }
+  }
+
+  claim if result.completed_pass { @is_between_passes() }
+
   var tick = Tick {}, skips = 0
   allowance = @options.read_budget - foreground
   if @is_paused or allowance <= 0 { return tick }
   if @route.is_finished() { @start_pass() }
 
   while tick.reads < allowance and skips < @options.skip_budget and not @route.is_finished() {
+    invariant @has_skipped_nothing_since(old self)
+
     if @checker.check is none { @find_block() }
     if @checker.check is none {
       skips += 1
     } else {
       tick.reads += 1
-      verdict = @checker.read_next(edit tick.findings)
-      if verdict is some(:damaged) { @is_segment_damaged = true }
-      @report.count_read(verdict)
+      @read_next(edit tick.findings)
     }
 
     if @checker.check is none and @unchecked().is_empty() { @finish_segment() }
@@ -119,6 +142,9 @@ pub fn Scrubber.has_covered(self, block: Size) -> Bool {
 }
 
 fn Scrubber.start_pass(edit self) {
+  proved require @route.is_finished()
+  claim not @route.is_finished() and @is_between_passes()
+
   @route.restart()
   @report.start_pass()
 }
@@ -137,6 +163,9 @@ fn Scrubber.unchecked(self) -> Span {
 
 // Starts the checker on the segment's next allocated block, or else passes over the rest of it.
 fn Scrubber.find_block(edit self) {
+  proved require @checker.check is none and not @route.is_finished()
+  claim @has_skipped_nothing_since(old self)
+
   span = @unchecked()
   if span.is_empty() { return }
   if Mirror.first_allocated(span.start, span.end) is some(stamp) {
@@ -147,7 +176,18 @@ fn Scrubber.find_block(edit self) {
   }
 }
 
+fn Scrubber.read_next(edit self, edit findings: List<Finding>) {
+  claim @has_skipped_nothing_since(old self)
+
+  verdict = @checker.read_next(edit findings)
+  if verdict is some(:damaged) { @is_segment_damaged = true }
+  @report.count_read(verdict)
+}
+
 fn Scrubber.finish_segment(edit self) {
+  proved require @checker.check is none and @unchecked().is_empty()
+  claim @has_skipped_nothing_since(old self)
+
   // A search goes back over segments that were covered before, and those only count once.
   if @route.current() is some(segment) and not @route.has_covered(segment) {
     @report.covered_blocks += @offset
@@ -156,4 +196,45 @@ fn Scrubber.finish_segment(edit self) {
   @route.advance(@is_segment_damaged)
   @offset = 0
   @is_segment_damaged = false
+}
+
+// The claims above are written in terms of these definitions, which are never compiled.
+
+// Whether the latest pass has no more to do about one copy of a block.
+spec fn Scrubber.is_behind(self, disk: Size, block: Size) -> Bool {
+  segment = block / @options.segment_blocks
+  is_pending =
+    @checker.check is some(check) and check.stamp.block == block and disk >= check.next_disk
+  @route.has_covered(segment)
+    or (@route.current() == segment and block < @unchecked().start and not is_pending)
+}
+
+// The same, for a pass that's under way. Between passes, the scrubber isn't past anything.
+internal spec fn Scrubber.is_past(self, disk: Size, block: Size) -> Bool {
+  not @route.is_finished() and @is_behind(disk, block)
+}
+
+spec fn Scrubber.has_skipped_nothing_since(self, earlier: Scrubber) -> Bool {
+  every block in 0..@shape.blocks {
+    every disk in 0..@shape.disks {
+      if @is_behind(disk, block) {
+        earlier.is_past(disk, block) or is_accounted_for(disk, block)
+      }
+    }
+  }
+}
+
+// Whether the next read will be the first of a pass.
+internal spec fn Scrubber.is_between_passes(self) -> Bool {
+  every block in 0..@shape.blocks {
+    every disk in 0..@shape.disks { not @is_past(disk, block) }
+  }
+}
+
+// Whether a copy has been read, or the mirror has said that its block is free.
+internal spec fn is_accounted_for(disk: Size, block: Size) -> Bool {
+  Mirror.read(disk, block) called
+    or any Mirror.first_allocated(start, end) returned found {
+      start <= block < if found is some(stamp) { stamp.block } else { end }
+    }
 }
