@@ -12,18 +12,21 @@ pub type Damage =
 // The state of the place on a disk where one copy is kept.
 type Spot = sound | unreadable | dead
 
+// A stamp, without the block number that its place in the list already gives.
+type Entry { checksum: u32, generation: u64 }
+
 pub type SimulatedMirror {
   pub readonly shape: Shape,
-  stamps: List<Stamp?>,
+  entries: List<Entry?>,
   writes: u64 = 0,
 
   // These two hold all of the first disk's copies, then the second's, and so on.
   spots: List<Spot>,
   bytes: List<u8>,
 }
-  claim @stamps.size == @shape.blocks
-  claim every block, entry in @stamps {
-    if entry is some(stamp) { stamp.block == block and stamp.generation <= @writes }
+  claim @entries.size == @shape.blocks
+  claim every entry in @entries {
+    if entry is some(used) { used.generation <= @writes }
   }
   claim every method { @writes >= old @writes }
 
@@ -32,7 +35,7 @@ pub fn SimulatedMirror.new(shape: Shape) -> SimulatedMirror {
   copies = shape.disks * shape.blocks
   SimulatedMirror {
     shape,
-    stamps: List<Stamp?>.filled(shape.blocks, none),
+    entries: List<Entry?>.filled(shape.blocks, none),
     spots: List.filled(copies, Spot.sound),
     bytes: List.filled(copies * shape.block_size, u8(0)),
   }
@@ -46,21 +49,22 @@ pub fn SimulatedMirror.write(edit self, block: Size, bytes: [u8]) {
   claim @stamp(block) is some(stamp) and stamp.generation > old @writes
 
   @writes += 1
-  @stamps[block] = Stamp { block, checksum: checksum(bytes), generation: @writes }
+  @entries[block] = Entry { checksum: checksum(bytes), generation: @writes }
   for disk in 0..@shape.disks { _ = @store(disk, block, bytes) }
 }
 
 pub fn SimulatedMirror.free(edit self, block: Size) {
   require block < @shape.blocks
 
-  @stamps[block] = none
+  @entries[block] = none
 }
 
 // Returns none if the block is free.
 pub fn SimulatedMirror.stamp(self, block: Size) -> Stamp? {
   require block < @shape.blocks
 
-  @stamps[block]
+  entry = try @entries[block]
+  Stamp { block, checksum: entry.checksum, generation: entry.generation }
 }
 
 // Returns what one disk holds for a block, right or wrong, or none if it can't be read.
@@ -99,7 +103,7 @@ fn SimulatedMirror.store(edit self, disk: Size, block: Size, bytes: [u8]) -> Boo
 pub SimulatedMirror is Mirror {
   fn first_allocated(self, start: Size, end: Size) -> Stamp? {
     for block in start..end {
-      if @stamps[block] is some(stamp) { return stamp }
+      if @stamp(block) is some(stamp) { return stamp }
     }
 
     none
@@ -117,7 +121,7 @@ pub SimulatedMirror is Mirror {
       result is :stale and identical(self, old self)
     }
 
-    if @stamps[stamp.block] != stamp { return :stale }
+    if @stamp(stamp.block) != stamp { return :stale }
     if @store(disk, stamp.block, bytes) { :done } else { :failed }
   }
 }
