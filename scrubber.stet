@@ -117,15 +117,7 @@ pub fn Scrubber.tick(edit self, foreground: Size = 0) -> Tick uses mirror.Mirror
   while tick.reads < allowance and skips < @options.skip_budget and not @route.is_finished() {
     invariant @has_skipped_nothing_since(old self)
 
-    if @checker.check is none { @find_block() }
-    if @checker.check is none {
-      skips += 1
-    } else {
-      tick.reads += 1
-      @read_next(edit tick.findings)
-    }
-
-    if @checker.check is none and @unchecked().is_empty() { @finish_segment() }
+    if @step(edit tick.findings) { tick.reads += 1 } else { skips += 1 }
   }
 
   tick.completed_pass = @route.is_finished()
@@ -147,6 +139,19 @@ fn Scrubber.start_pass(edit self) {
 
   @route.restart()
   @report.start_pass()
+}
+
+// Takes the smallest step of a pass, and returns whether that made a read.
+fn Scrubber.step(edit self, edit findings: List<Finding>) -> Bool {
+  proved require not @route.is_finished()
+  claim Mirror.read.calls.size == Int(result)
+  claim @has_skipped_nothing_since(old self)
+
+  if @checker.check is none { @find_block() }
+  has_block = @checker.check is not none
+  if has_block { @read_next(edit findings) }
+  if @checker.check is none and @unchecked().is_empty() { @finish_segment() }
+  has_block
 }
 
 // The blocks start..end.
