@@ -1,3 +1,4 @@
+import ./mirror { Stamp }
 import ./simulator { SimulatedMirror }
 
 // Returns a pair of disks on which every block is allocated.
@@ -137,4 +138,35 @@ test "a disk that's all dead is read once, and reported once for each block" {
   with Mirror = edit disks { _ = scrubber.finish_pass() }
   expect scrubber.report.latest_pass == Tally { reads: 200, checked: 100, unmended: 100 }
   expect scrubber.report.covered_blocks == 100
+}
+
+test "the largest mirror is covered, with the largest options" {
+  most = 1 << 56
+  options = Options {
+    read_budget: most,
+    skip_budget: most,
+    segment_blocks: each(most, most - 1, most / 3),
+    region_segments: each(1, most),
+  }
+
+  var scrubber = Scrubber(Shape { disks: 2, blocks: most, block_size: 4 }, options)
+  with Mirror = (LastBlockIsLost { last: most - 1 }) {
+    expect scrubber.tick() == Tick { reads: 2, findings: [:lost(most - 1)], completed_pass: true }
+  }
+
+  expect scrubber.report.covered_blocks == most
+}
+
+type LastBlockIsLost { last: Size }
+
+LastBlockIsLost is Mirror {
+  fn first_allocated(self, start: Size, end: Size) -> Stamp? {
+    if start <= @last < end { Stamp { block: @last, checksum: 0, generation: 1 } } else { none }
+  }
+
+  fn read(self, _disk: Size, _block: Size, edit _buffer: [u8]) -> Mirror.read { :failed }
+
+  fn mend(self, _disk: Size, _stamp: Stamp, _bytes: [u8]) -> Mirror.mend {
+    panic("there's no good copy")
+  }
 }
