@@ -12,3 +12,14 @@
 4. A tick never reads more than my traffic has left of its budget.
 5. Damage that the scrubber reads is mended if a good copy exists, and I'm told if it can't be. A healthy block is never called lost.
 6. Every pass ends if it's given reads, however bad the disks are.
+
+## Other rules
+- A copy that can't be read counts as damaged, like one that fails its checksum.
+- A lost block's copies are left as they are, for whoever tries to recover them.
+- Mends don't count against the read budget, and a mended copy isn't read back until the next pass.
+- Budget that a tick doesn't use isn't saved for later.
+- A tick ends when it completes a pass. The caller decides when the next starts, by ticking again.
+- If a block is written or freed in the middle of its check, a mismatch isn't reported or searched around, since every copy has been replaced. It's counted as overtaken, and as covered.
+- A search reads again what the patrol had already passed nearby, since the damage may be newer than that.
+- Damage is fresh if this pass hasn't met it. So what can't be mended is reported, and searched around, once in each pass.
+- Once a search has finished with a damaged region, the pass doesn't return to it. Later damage there waits for the next pass.
