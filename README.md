@@ -64,4 +64,4 @@ Provide the three operations of the port in mirror.stet, as simulator.stet does.
 Indexes, sums and the range of a mirror's answers are checked at run time where they aren't proved. A block or a disk that's outside the mirror's shape is a panic.
 
 ## Speed
-test/large.stet times whole passes. On one 2.5 GHz core, it checks a simulated mirror of 4 KiB blocks at about 4 GB/s, so a full tick of 256 reads takes about 0.25 ms. A pass over 16 TiB that's nearly all free takes about 3 s.
+test/large.stet times whole passes. On one 2.5 GHz core, it checks a simulated mirror of 4 KiB blocks at about 4 GB/s, so a full tick of 256 reads takes about 0.25 ms. A pass over 16 TiB that's nearly all free takes about 2 s.
