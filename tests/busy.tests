@@ -1,7 +1,7 @@
 // Checks the rules in NOTES.md on a mirror that others write, free and damage at any moment, even
 // between two calls that the scrubber makes for the same block.
 import random
-import scrubber { Options, Scrubber }
+import scrubber { Finding, Options, Scrubber, Spot, Tally }
 import scrubber/mirror { Mirror, Shape, Stamp }
 import scrubber/simulator { SimulatedMirror }
 
@@ -11,7 +11,10 @@ data Truth {
   is_owed: Bool = false,      // Whether it has been allocated since the pass began.
   disks_read: Set<Int> = Set(),
 
-  // The disks whose copy was read while it was bad, and hasn't been written or reported since.
+  // Whether it has been written since the mirror last gave the scrubber its stamp.
+  is_overtaken: Bool = false,
+
+  // The disks whose copy was read while it was bad, and has had no write, mend or verdict since.
   seen_bad: Set<Int> = Set(),
 }
 
@@ -22,15 +25,16 @@ type BusyMirror {
   busyness: F64,
   reads: Int = 0,
   last_block: Size = 0,
-  mends: Int = 0,
-  hopeless: Set<Int> = Set(),  // Blocks whose copies were all seen to be bad, in this pass.
-  refused: Set<(Int, Int)> = Set(),
+  is_mid_block: Bool = false,  // Whether that block has copies left to read.
+  due: List<Finding> = [],     // What this tick has to report.
+  tally: Tally = Tally {},     // What the report has to count, apart from overtaken checks.
 }
 
 fn BusyMirror.write(edit self, block: Size) {
   bytes = @rng.bytes(@disks.shape.block_size)
   @disks.write(block, bytes)
   @truths[block].written = bytes
+  @truths[block].is_overtaken = true
   @truths[block].seen_bad.clear()
 }
 
@@ -56,34 +60,50 @@ fn BusyMirror.interfere(edit self) {
 BusyMirror is Mirror {
   fn first_allocated(edit self, start: Size, end: Size) -> Stamp? {
     @interfere()
-    with Mirror = edit @disks { Mirror.first_allocated(start, end) }
+
+    // A block is lost if every copy was bad, and no write has saved it by the scrubber's next look.
+    if @truths[@last_block].seen_bad.size == @disks.shape.disks {
+      @truths[@last_block].seen_bad.clear()
+      @due.push(:lost(@last_block))
+      @tally.lost += 1
+    }
+
+    found = with Mirror = edit @disks { Mirror.first_allocated(start, end) }
+    if found is some(stamp) { @truths[stamp.block].is_overtaken = false }
+    found
   }
 
   fn read(edit self, disk: Size, block: Size, edit buffer: [u8]) -> Mirror.read {
     @last_block = block
     @interfere()
     @reads += 1
+    @tally.reads += 1
+    @is_mid_block = disk + 1 < @disks.shape.disks
+    if not @is_mid_block { @tally.checked += 1 }
     answer = with Mirror = edit @disks { Mirror.read(disk, block, edit buffer) }
     edit truth = @truths[block]
     truth.disks_read.add(disk)
-    if truth.written is some(written) and (answer is :failed or buffer != written[..]) {
-      truth.seen_bad.add(disk)
-      if truth.seen_bad.size == @disks.shape.disks { @hopeless.add(block) }
-    }
-
+    is_bad = truth.written is some(written) and (answer is :failed or buffer != written[..])
+    if is_bad and not truth.is_overtaken { truth.seen_bad.add(disk) }
     answer
   }
 
   fn mend(edit self, disk: Size, stamp: Stamp, bytes: [u8]) -> Mirror.mend {
     @interfere()
     answer = with Mirror = edit @disks { Mirror.mend(disk, stamp, bytes) }
-    if answer is :failed { @refused.add((disk, stamp.block)) }
+    if answer is :stale { return answer }
+
+    // Rules 1 and 2. Nor is a good copy put at risk by a write that it doesn't need.
+    expect @truths[stamp.block].written == copy bytes
+    expect @truths[stamp.block].seen_bad.has(disk)
+    @truths[stamp.block].seen_bad.swap_remove(disk)
+    spot = Spot { disk, block: stamp.block }
     if answer is :done {
-      // Rules 1 and 2. Nor is a good copy put at risk by a write that it doesn't need.
-      expect @truths[stamp.block].written == copy bytes
-      expect @truths[stamp.block].seen_bad.has(disk)
-      @truths[stamp.block].seen_bad.swap_remove(disk)
-      @mends += 1
+      @due.push(:mended(spot))
+      @tally.mended += 1
+    } else {
+      @due.push(:unmended(spot))
+      @tally.unmended += 1
     }
 
     answer
@@ -96,19 +116,19 @@ fn checked_tick(edit patrol: Scrubber, edit busy: BusyMirror) -> Bool {
   budget = patrol.options.read_budget
   foreground = busy.rng.below(budget + 2)
   busy.reads = 0
+  busy.due.clear()
   tick = with Mirror = edit busy { patrol.tick(foreground) }
 
   // Rule 4.
   expect busy.reads == tick.reads
   expect busy.reads <= if patrol.is_paused { 0 } else { max(budget - foreground, 0) }
 
-  // Rule 5.
-  for finding in tick.findings {
-    match finding {
-      :lost(block) => expect busy.hopeless.has(block)
-      :unmended(spot) => expect busy.refused.has((spot.disk, spot.block))
-      :mended(_) => {}
-    }
+  // Rule 5. The tick reports just what happened, and leaves no damage that it read unanswered,
+  // except in a block that it's still reading.
+  expect tick.findings == busy.due
+  expect (Tally { ..patrol.report.all_passes, overtaken: 0 }) == busy.tally
+  for block, truth in busy.truths {
+    expect truth.seen_bad.is_empty() or (block == busy.last_block and busy.is_mid_block)
   }
 
   tick.completed_pass
@@ -132,7 +152,6 @@ test "the rules hold whatever the mirror's other users do" (seed: u64) {
   }
 
   for _ in 0..3 {
-    busy.hopeless.clear()
     for edit truth in busy.truths {
       truth = Truth { written: truth.written, is_owed: truth.written is not none }
     }
@@ -144,9 +163,9 @@ test "the rules hold whatever the mirror's other users do" (seed: u64) {
     }
 
     // Rule 3.
+    expect not busy.is_mid_block
     expect busy.truths.all(truth => not truth.is_owed or truth.disks_read.size == shape.disks)
     expect patrol.report.covered_blocks == shape.blocks
     expect patrol.report.latest_pass.reads <= 3 * shape.blocks * shape.disks
-    expect patrol.report.all_passes.mended == busy.mends
   }
 }
