@@ -74,3 +74,38 @@ test "each pass finds what a plain scrub does, and leaves the same bytes" (seed:
     }
   }
 }
+
+test "pauses and foreground traffic change nothing but when a pass does its work" (seed: u64) {
+  var rng = random.new(seed)
+  shape = Shape { disks: 1 + rng.below(6), blocks: rng.below(60), block_size: 4 }
+  var disks = SimulatedMirror(shape)
+  _ = fill(edit disks, edit rng)
+  options = Options {
+    read_budget: 1 + rng.below(12),
+    skip_budget: 1 + rng.below(4),
+    segment_blocks: 1 + rng.below(5),
+    region_segments: 1 << rng.below(3),
+  }
+
+  // With no limits, one tick makes the whole pass.
+  var quiet_disks = copy disks
+  var quiet = Scrubber(shape, Options { ..options, read_budget: 1 << 56, skip_budget: 1 << 56 })
+  (whole, expected_reads) = with Mirror = edit quiet_disks { (quiet.tick(), spots_read()) }
+
+  var patrol = Scrubber(shape, options), findings = List<Finding>()
+  with Mirror = edit disks {
+    while patrol.report.completed_passes == 0 {
+      if rng.chance(0.3) { patrol.pause() } else if rng.chance(0.7) { patrol.resume() }
+      findings.extend(patrol.tick(rng.below(options.read_budget + 2)).findings)
+    }
+
+    expect spots_read()[expected_reads.size..] == expected_reads[..]
+  }
+
+  expect whole.completed_pass and findings == whole.findings and patrol.report == quiet.report
+}
+
+// Returns all that the test has read so far, on either mirror.
+fn spots_read() -> List<Spot> {
+  Mirror.read.calls.map(call => Spot { disk: call.args.disk, block: call.args.block })
+}
