@@ -30,8 +30,20 @@ pub type SimulatedMirror {
   }
   claim every method { @writes >= old @writes }
 
+  // No old stamp ever comes back. A block keeps its stamp, is freed or gets a new generation.
+  claim every method {
+    @shape == old @shape and every block in 0..@shape.blocks {
+      if @stamp(block) is some(stamp) {
+        (old self).stamp(block) == stamp or stamp.generation > old @writes
+      }
+    }
+  }
+
 // Returns a mirror in which every block is free.
 pub fn SimulatedMirror.new(shape: Shape) -> SimulatedMirror {
+  claim result.shape == shape
+  claim every block in 0..shape.blocks { result.stamp(block) is none }
+
   copies = shape.disks * shape.blocks
   SimulatedMirror {
     shape,
@@ -47,6 +59,8 @@ pub fn SimulatedMirror.write(edit self, block: Size, bytes: [u8]) {
 
   // The block gets a generation that no stamp has had.
   claim @stamp(block) is some(stamp) and stamp.generation > old @writes
+  claim @stamp(block)?.checksum == checksum(bytes)
+  claim @keeps_other_stamps(old self, block)
 
   @writes += 1
   @entries[block] = Entry { checksum: checksum(bytes), generation: @writes }
@@ -55,6 +69,8 @@ pub fn SimulatedMirror.write(edit self, block: Size, bytes: [u8]) {
 
 pub fn SimulatedMirror.free(edit self, block: Size) {
   require block < @shape.blocks
+
+  claim @stamp(block) is none and @keeps_other_stamps(old self, block)
 
   @entries[block] = none
 }
@@ -76,6 +92,7 @@ pub fn SimulatedMirror.peek(self, disk: Size, block: Size) -> [u8]? {
 
 pub fn SimulatedMirror.damage(edit self, disk: Size, block: Size, damage: Damage) {
   require if damage is :flipped(bit) { bit / 8 < @shape.block_size } else { true }
+  claim @keeps_stamps(old self)
 
   spot = @spot(disk, block)
   match damage {
@@ -102,6 +119,10 @@ fn SimulatedMirror.store(edit self, disk: Size, block: Size, bytes: [u8]) -> Boo
 
 pub SimulatedMirror is Mirror {
   fn first_allocated(self, start: Size, end: Size) -> Stamp? {
+    // The stamp is the block's current one, and no allocated block is passed over.
+    claim if result is some(stamp) { @stamp(stamp.block) == stamp }
+    claim every block in start..(result?.block else end) { @stamp(block) is none }
+
     for block in start..end {
       if @stamp(block) is some(stamp) { return stamp }
     }
@@ -121,7 +142,19 @@ pub SimulatedMirror is Mirror {
       result is :stale and identical(self, old self)
     }
 
+    claim @keeps_stamps(old self)
+
     if @stamp(stamp.block) != stamp { return :stale }
     if @store(disk, stamp.block, bytes) { :done } else { :failed }
   }
+}
+
+// The claims above are written in terms of these definitions, which are never compiled.
+
+internal spec fn SimulatedMirror.keeps_stamps(self, earlier: SimulatedMirror) -> Bool {
+  every block in 0..@shape.blocks { @stamp(block) == earlier.stamp(block) }
+}
+
+spec fn SimulatedMirror.keeps_other_stamps(self, earlier: SimulatedMirror, changed: Size) -> Bool {
+  every block in 0..@shape.blocks { block == changed or @stamp(block) == earlier.stamp(block) }
 }
