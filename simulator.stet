@@ -25,6 +25,8 @@ pub type SimulatedMirror {
   bytes: List<u8>,
 }
   claim @entries.size == @shape.blocks
+  claim @spots.size == @shape.disks * @shape.blocks
+  claim @bytes.size == @spots.size * @shape.block_size
   claim every entry in @entries {
     if entry is some(used) { used.generation <= @writes }
   }
@@ -62,15 +64,27 @@ pub fn SimulatedMirror.write(edit self, block: Size, bytes: [u8]) {
   claim @stamp(block)?.checksum == checksum(bytes)
   claim @keeps_other_stamps(old self, block)
 
+  // Each disk then holds the bytes, unless its spot is dead, and no other block changes.
+  claim every disk in 0..@shape.disks { @has_stored(old self, disk, block, bytes) }
+  claim every other in 0..@shape.blocks {
+    every disk in 0..@shape.disks { other == block or @keeps_copy(old self, disk, other) }
+  }
+
   @writes += 1
   @entries[block] = Entry { checksum: checksum(bytes), generation: @writes }
-  for disk in 0..@shape.disks { _ = @store(disk, block, bytes) }
+  for disk in 0..@shape.disks {
+    invariant every done in 0..disk { @has_stored(old self, done, block, bytes) }
+    invariant every later in disk..@shape.disks { @keeps_copy(old self, later, block) }
+
+    _ = @store(disk, block, bytes)
+  }
 }
 
 pub fn SimulatedMirror.free(edit self, block: Size) {
   require block < @shape.blocks
 
   claim @stamp(block) is none and @keeps_other_stamps(old self, block)
+  claim @spots == old @spots and @bytes == old @bytes
 
   @entries[block] = none
 }
@@ -85,6 +99,9 @@ pub fn SimulatedMirror.stamp(self, block: Size) -> Stamp? {
 
 // Returns what one disk holds for a block, right or wrong, or none if it can't be read.
 pub fn SimulatedMirror.peek(self, disk: Size, block: Size) -> [u8]? {
+  require disk < @shape.disks, block < @shape.blocks
+  claim never panics
+
   spot = @spot(disk, block)
   if @spots[spot] is not :sound { return none }
   @bytes[spot * @shape.block_size..(spot + 1) * @shape.block_size]
@@ -92,7 +109,7 @@ pub fn SimulatedMirror.peek(self, disk: Size, block: Size) -> [u8]? {
 
 pub fn SimulatedMirror.damage(edit self, disk: Size, block: Size, damage: Damage) {
   require if damage is :flipped(bit) { bit / 8 < @shape.block_size } else { true }
-  claim @keeps_stamps(old self)
+  claim @keeps_stamps(old self) and @keeps_other_copies(old self, disk, block)
 
   spot = @spot(disk, block)
   match damage {
@@ -110,6 +127,10 @@ fn SimulatedMirror.spot(self, disk: Size, block: Size) -> Int {
 
 // Returns false if the spot is dead.
 fn SimulatedMirror.store(edit self, disk: Size, block: Size, bytes: [u8]) -> Bool {
+  claim result == not (old self).is_dead(disk, block)
+  claim if result { @holds(disk, block, bytes) } else { identical(self, old self) }
+  claim @keeps_other_copies(old self, disk, block)
+
   spot = @spot(disk, block)
   if @spots[spot] is :dead { return false }
   @spots[spot] = :sound
@@ -131,6 +152,8 @@ pub SimulatedMirror is Mirror {
   }
 
   fn read(self, disk: Size, block: Size, edit buffer: [u8]) -> Mirror.read {
+    claim if result is :done { @holds(disk, block, buffer) } else { @peek(disk, block) is none }
+
     bytes = @peek(disk, block) else return :failed
     buffer.copy_from(bytes)
     :done
@@ -142,7 +165,16 @@ pub SimulatedMirror is Mirror {
       result is :stale and identical(self, old self)
     }
 
-    claim @keeps_stamps(old self)
+    // Otherwise the copy gets the bytes, unless its spot is dead. Nothing else changes.
+    claim if (old self).stamp(stamp.block) == stamp {
+      if (old self).is_dead(disk, stamp.block) {
+        result is :failed and identical(self, old self)
+      } else {
+        result is :done and @holds(disk, stamp.block, bytes)
+      }
+    }
+
+    claim @keeps_stamps(old self) and @keeps_other_copies(old self, disk, stamp.block)
 
     if @stamp(stamp.block) != stamp { return :stale }
     if @store(disk, stamp.block, bytes) { :done } else { :failed }
@@ -157,4 +189,45 @@ internal spec fn SimulatedMirror.keeps_stamps(self, earlier: SimulatedMirror) ->
 
 spec fn SimulatedMirror.keeps_other_stamps(self, earlier: SimulatedMirror, changed: Size) -> Bool {
   every block in 0..@shape.blocks { block == changed or @stamp(block) == earlier.stamp(block) }
+}
+
+internal spec fn SimulatedMirror.holds(self, disk: Size, block: Size, bytes: [u8]) -> Bool {
+  @peek(disk, block) is some(held) and held == bytes
+}
+
+internal spec fn SimulatedMirror.is_dead(self, disk: Size, block: Size) -> Bool {
+  @spots[@spot(disk, block)] is :dead
+}
+
+internal spec fn SimulatedMirror.keeps_copy(
+  self,
+  earlier: SimulatedMirror,
+  disk: Size,
+  block: Size,
+) -> Bool {
+  @peek(disk, block) == earlier.peek(disk, block)
+    and @is_dead(disk, block) == earlier.is_dead(disk, block)
+}
+
+spec fn SimulatedMirror.keeps_other_copies(
+  self,
+  earlier: SimulatedMirror,
+  changed_disk: Size,
+  changed_block: Size,
+) -> Bool {
+  every block in 0..@shape.blocks {
+    every disk in 0..@shape.disks {
+      (disk == changed_disk and block == changed_block) or @keeps_copy(earlier, disk, block)
+    }
+  }
+}
+
+spec fn SimulatedMirror.has_stored(
+  self,
+  earlier: SimulatedMirror,
+  disk: Size,
+  block: Size,
+  bytes: [u8],
+) -> Bool {
+  if earlier.is_dead(disk, block) { @is_dead(disk, block) } else { @holds(disk, block, bytes) }
 }
