@@ -28,6 +28,9 @@ pub type Checker {
   spare: List<u8>,
 }
   claim if @check is some(check) and @has_good { crc.crc32c(0, @good) == check.stamp.checksum }
+  claim if @check is some(check) and not @has_good {
+    every disk in 0..check.next_disk { @bad_disks.has(disk) }
+  }
 
 pub fn Checker.new(shape: Shape) -> Checker {
   buffer = List.filled(shape.block_size, u8(0))
@@ -52,6 +55,11 @@ pub fn Checker.read_next(edit self, edit findings: List<Finding>) -> Verdict? {
       }
   }
 
+  claim @has_dropped_nothing_since(old self, findings)
+  claim @suspects_only_damage_since(old self)
+  claim every finding in findings { (old findings).has(finding) or (old self).is_true(finding) }
+  claim (old findings).is_prefix_of(findings)
+
   Check { stamp, next_disk: disk } = @check else panic("a check has been started")
   passes = if @has_good {
     read_passes(disk, stamp, edit @spare)
@@ -70,10 +78,17 @@ pub fn Checker.read_next(edit self, edit findings: List<Finding>) -> Verdict? {
 }
 
 fn read_passes(disk: Size, stamp: Stamp, edit buffer: [u8]) -> Bool {
+  claim Mirror.read.calls.size == 1 and Mirror.read(disk, stamp.block) called
+  claim every Mirror.read(_, _, bytes) returned answer {
+    bytes == buffer and result == (answer is :done and crc.crc32c(0, bytes) == stamp.checksum)
+  }
+
   Mirror.read(disk, stamp.block, edit buffer) is :done and checksum(buffer) == stamp.checksum
 }
 
 fn Checker.settle(self, stamp: Stamp, edit findings: List<Finding>) -> Verdict {
+  claim every disk in @bad_disks { is_answered(disk, stamp, findings) }
+
   block = stamp.block
 
   // Without this, a write in the middle of the check would look like damage, or even a loss.
@@ -83,7 +98,9 @@ fn Checker.settle(self, stamp: Stamp, edit findings: List<Finding>) -> Verdict {
     return :damaged
   }
 
-  for disk in @bad_disks {
+  for at, disk in @bad_disks {
+    invariant every done in @bad_disks[..at] { is_answered(done, stamp, findings) }
+
     match Mirror.mend(disk, stamp, @good) {
       :done => findings.push(:mended(Spot { disk, block }))
       :failed => findings.push(:unmended(Spot { disk, block }))
@@ -92,4 +109,70 @@ fn Checker.settle(self, stamp: Stamp, edit findings: List<Finding>) -> Verdict {
   }
 
   :damaged
+}
+
+// The claims above, and the scrubber's, are written in terms of these definitions.
+
+// Whether the check that's under way has found this copy to be bad, and has yet to act on that.
+spec fn Checker.suspects(self, disk: Size, stamp: Stamp) -> Bool {
+  @check is some(check) and check.stamp == stamp and @bad_disks.has(disk)
+}
+
+internal spec fn Checker.suspects_nothing(self) -> Bool { @check is none or @bad_disks.is_empty() }
+
+// Whether a copy was bad when it was read, either since this state or in the check that it was in.
+internal spec fn Checker.has_met_damage(self, disk: Size, stamp: Stamp) -> Bool {
+  @suspects(disk, stamp) or read_passes(disk, stamp, _) returned false
+}
+
+// Whether the mirror has said that a block was written or freed after it had this stamp.
+spec fn is_outdated(stamp: Stamp) -> Bool {
+  Mirror.mend(_, stamp, _) returned :stale
+    or any Mirror.first_allocated(start, end) returned found {
+      start <= stamp.block < end and start + 1 == end and found != stamp
+    }
+}
+
+internal spec fn is_answered(disk: Size, stamp: Stamp, findings: [Finding]) -> Bool {
+  spot = Spot { disk, block: stamp.block }
+  findings.has(:mended(spot))
+    or findings.has(:unmended(spot))
+    or findings.has(:lost(stamp.block))
+    or is_outdated(stamp)
+}
+
+internal spec fn Checker.has_dropped_nothing_since(
+  self,
+  earlier: Checker,
+  findings: [Finding],
+) -> Bool {
+  every stamp: Stamp {
+    every disk: Size {
+      not earlier.has_met_damage(disk, stamp)
+        or @suspects(disk, stamp)
+        or is_answered(disk, stamp, findings)
+    }
+  }
+}
+
+internal spec fn Checker.suspects_only_damage_since(self, earlier: Checker) -> Bool {
+  every stamp: Stamp {
+    every disk: Size {
+      if @suspects(disk, stamp) { earlier.has_met_damage(disk, stamp) }
+    }
+  }
+}
+
+internal spec fn Checker.is_true(self, finding: Finding) -> Bool {
+  match finding {
+    :mended(spot) => any Mirror.mend(disk, stamp, _) returned :done {
+      disk == spot.disk and stamp.block == spot.block
+    }
+    :unmended(spot) => any Mirror.mend(disk, stamp, _) returned :failed {
+      disk == spot.disk and stamp.block == spot.block
+    }
+    :lost(block) => any Mirror.first_allocated(_, _) returned some(stamp) {
+      stamp.block == block and every disk in 0..@disks { @has_met_damage(disk, stamp) }
+    }
+  }
 }

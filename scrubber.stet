@@ -109,6 +109,12 @@ pub fn Scrubber.tick(edit self, foreground: Size = 0) -> Tick uses mirror.Mirror
 
   claim if result.completed_pass { @is_between_passes() }
 
+  // Each bad copy that's read is mended or reported when its block's check ends, unless the mirror
+  // says that the block has been written or freed. And each finding is true.
+  claim @checker.has_dropped_nothing_since(old @checker, result.findings)
+  claim @checker.suspects_only_damage_since(old @checker)
+  claim every finding in result.findings { (old @checker).is_true(finding) }
+
   var tick = Tick {}, skips = 0
   allowance = @options.read_budget - foreground
   if @is_paused or allowance <= 0 { return tick }
@@ -116,6 +122,9 @@ pub fn Scrubber.tick(edit self, foreground: Size = 0) -> Tick uses mirror.Mirror
 
   while tick.reads < allowance and skips < @options.skip_budget and not @route.is_finished() {
     invariant @has_skipped_nothing_since(old self)
+    invariant @checker.has_dropped_nothing_since(old @checker, tick.findings)
+    invariant @checker.suspects_only_damage_since(old @checker)
+    invariant every finding in tick.findings { (old @checker).is_true(finding) }
 
     if @step(edit tick.findings) { tick.reads += 1 } else { skips += 1 }
   }
@@ -146,6 +155,13 @@ fn Scrubber.step(edit self, edit findings: List<Finding>) -> Bool {
   proved require not @route.is_finished()
   claim Mirror.read.calls.size == Int(result)
   claim @has_skipped_nothing_since(old self)
+  claim @checker.has_dropped_nothing_since(old @checker, findings)
+  claim @checker.suspects_only_damage_since(old @checker)
+  claim every finding in findings {
+    (old findings).has(finding) or (old @checker).is_true(finding)
+  }
+
+  claim (old findings).is_prefix_of(findings)
 
   if @checker.check is none { @find_block() }
   has_block = @checker.check is not none
@@ -170,6 +186,7 @@ fn Scrubber.unchecked(self) -> Span {
 fn Scrubber.find_block(edit self) {
   proved require @checker.check is none and not @route.is_finished()
   claim @has_skipped_nothing_since(old self)
+  claim @checker.suspects_nothing()
 
   span = @unchecked()
   if span.is_empty() { return }
