@@ -59,6 +59,10 @@ pub fn Checker.read_next(edit self, edit findings: List<Finding>) -> Verdict? {
   claim @suspects_only_damage_since(old self)
   claim every finding in findings { (old findings).has(finding) or (old self).is_true(finding) }
   claim (old findings).is_prefix_of(findings)
+  claim if @check is not none { Mirror.first_allocated never called }
+
+  // The mirror is only asked about the stamp after the last read, so its answer covers them all.
+  claim before Mirror.read(_, _, _) { Mirror.first_allocated never called }
 
   Check { stamp, next_disk: disk } = @check else panic("a check has been started")
   passes = if @has_good {
@@ -175,4 +179,11 @@ internal spec fn Checker.is_true(self, finding: Finding) -> Bool {
       stamp.block == block and every disk in 0..@disks { @has_met_damage(disk, stamp) }
     }
   }
+}
+
+// Whether this is the mirror's latest answer. If it has given none since this state, the stamp has
+// to be the one that was being checked then.
+internal spec fn Checker.was_given(self, stamp: Stamp) -> Bool {
+  (last Mirror.first_allocated returned some(latest) and latest == stamp)
+    or (Mirror.first_allocated never called and @check?.stamp == stamp)
 }

@@ -1,4 +1,6 @@
 // This file is only here for its proof. It has no "pub module" line, so users can't import it.
+import ./checker { Finding }
+import ./mirror { Mirror, Stamp }
 import ./scrubber { Scrubber }
 
 pub type Call = tick(Size) | pause | resume
@@ -31,4 +33,48 @@ pub fn run_pass(edit patrol: Scrubber, calls: [Call]) -> Bool {
   }
 
   false
+}
+
+// Returns a pass's findings, or none if these calls don't complete it.
+pub fn collect_findings(edit patrol: Scrubber, calls: [Call]) -> List<Finding>? {
+  proved require patrol.is_between_passes()
+
+  // However a check is split between ticks, its reads are tested against the mirror's own stamp.
+  claim before checker.read_passes(_, stamp, _) { (old patrol.checker).was_given(stamp) }
+  claim before Mirror.mend(disk, stamp, _) { checker.read_passes(disk, stamp, _) returned false }
+
+  // By the end, each copy that failed has been answered for, and nothing false has been reported.
+  claim if result is some(findings) {
+    every stamp: Stamp {
+      every disk: Size {
+        checker.read_passes(disk, stamp, _) never returned false
+          or checker.is_answered(disk, stamp, findings)
+      }
+    }
+  }
+
+  claim if result is some(findings) {
+    every finding in findings { (old patrol.checker).is_true(finding) }
+  }
+
+  var findings = List<Finding>()
+  for call in calls {
+    invariant patrol.checker.disks == old patrol.checker.disks
+    invariant patrol.checker.has_dropped_nothing_since(old patrol.checker, findings)
+    invariant patrol.checker.suspects_only_damage_since(old patrol.checker)
+    invariant every finding in findings { (old patrol.checker).is_true(finding) }
+    invariant if patrol.checker.check is some(check) { (old patrol.checker).was_given(check.stamp) }
+
+    match call {
+      :tick(foreground) => {
+        tick = patrol.tick(foreground)
+        findings.extend(tick.findings)
+        if tick.completed_pass { return findings }
+      }
+      :pause => patrol.pause()
+      :resume => patrol.resume()
+    }
+  }
+
+  none
 }

@@ -44,7 +44,7 @@ pub type Scrubber {
   pub readonly is_paused: Bool = false,
   pub readonly report: Report,
   route: Route,
-  checker: Checker,
+  internal readonly checker: Checker,
 
   // How many blocks of the route's current segment have been started on, or found to be free.
   offset: Size = 0,
@@ -97,6 +97,13 @@ pub fn Scrubber.tick(edit self, foreground: Size = 0) -> Tick uses mirror.Mirror
       and latest == stamp
   }
 
+  // Every read is tested against the stamp that the mirror gave for it. A copy is only overwritten
+  // if it failed that test, and only under that same stamp.
+  claim never uses Mirror.read except [checker.read_passes]
+  claim before checker.read_passes(_, stamp, _) { (old @checker).was_given(stamp) }
+  claim if @checker.check is some(check) { (old @checker).was_given(check.stamp) }
+  claim before Mirror.mend(disk, stamp, _) { (old @checker).has_met_damage(disk, stamp) }
+
   // A pass only gets past a copy by reading it, or by being told that its block is free, and it's
   // only complete once it's past them all.
   claim every block in 0..@shape.blocks {
@@ -124,6 +131,7 @@ pub fn Scrubber.tick(edit self, foreground: Size = 0) -> Tick uses mirror.Mirror
     invariant @has_skipped_nothing_since(old self)
     invariant @checker.has_dropped_nothing_since(old @checker, tick.findings)
     invariant @checker.suspects_only_damage_since(old @checker)
+    invariant if @checker.check is some(check) { (old @checker).was_given(check.stamp) }
     invariant every finding in tick.findings { (old @checker).is_true(finding) }
 
     if @step(edit tick.findings) { tick.reads += 1 } else { skips += 1 }
@@ -162,6 +170,7 @@ fn Scrubber.step(edit self, edit findings: List<Finding>) -> Bool {
   }
 
   claim (old findings).is_prefix_of(findings)
+  claim if @checker.check is some(check) { (old @checker).was_given(check.stamp) }
 
   if @checker.check is none { @find_block() }
   has_block = @checker.check is not none
@@ -187,6 +196,7 @@ fn Scrubber.find_block(edit self) {
   proved require @checker.check is none and not @route.is_finished()
   claim @has_skipped_nothing_since(old self)
   claim @checker.suspects_nothing()
+  claim if @checker.check is some(check) { (old @checker).was_given(check.stamp) }
 
   span = @unchecked()
   if span.is_empty() { return }
@@ -248,7 +258,7 @@ spec fn Scrubber.has_skipped_nothing_since(self, earlier: Scrubber) -> Bool {
 
 // Whether the next read will be the first of a pass.
 internal spec fn Scrubber.is_between_passes(self) -> Bool {
-  every block in 0..@shape.blocks {
+  @checker.check is none and every block in 0..@shape.blocks {
     every disk in 0..@shape.disks { not @is_past(disk, block) }
   }
 }
