@@ -64,6 +64,19 @@ test "a block that's freed in the middle of its check isn't called lost" {
   expect (with Mirror = edit disks { checker.finish() }) == (:overtaken, [])
 }
 
+test "a block that's written again with the same bytes isn't called lost" {
+  var (disks, checker) = started()
+  for disk in 0..3 { disks.damage(disk, 1, :unreadable) }
+  var early = List<Finding>()
+  for _ in 0..2 {
+    with Mirror = edit disks { expect checker.read_next(edit early) is none }
+  }
+
+  disks.write(1, "old!")
+  disks.damage(2, 1, :unreadable)
+  expect (with Mirror = edit disks { checker.finish() }) == (:overtaken, [])
+}
+
 test "a mend that the mirror refuses as stale isn't reported, and ends the mending" {
   var (disks, checker) = started()
   for disk in 0..2 { disks.damage(disk, 1, :unreadable) }

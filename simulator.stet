@@ -209,7 +209,7 @@ internal spec fn SimulatedMirror.keeps_copy(
     and @is_dead(disk, block) == earlier.is_dead(disk, block)
 }
 
-spec fn SimulatedMirror.keeps_other_copies(
+internal spec fn SimulatedMirror.keeps_other_copies(
   self,
   earlier: SimulatedMirror,
   changed_disk: Size,
@@ -230,4 +230,9 @@ spec fn SimulatedMirror.has_stored(
   bytes: [u8],
 ) -> Bool {
   if earlier.is_dead(disk, block) { @is_dead(disk, block) } else { @holds(disk, block, bytes) }
+}
+
+// Whether this stamp is out of date, and too old for any later write to be given it.
+internal spec fn SimulatedMirror.has_replaced(self, stamp: Stamp) -> Bool {
+  stamp.block < @shape.blocks and @stamp(stamp.block) != stamp and stamp.generation <= @writes
 }

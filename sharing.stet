@@ -1,0 +1,97 @@
+// This file is only here for its proof, which joins the scrubber's claims to the simulator's. It
+// has no "pub module" line, so users can't import it.
+import crc
+import ./checker
+import ./mirror { Mirror, Stamp }
+import ./proved { Call }
+import ./scrubber { Scrubber }
+import ./simulator { Damage, SimulatedMirror }
+
+// Runs a pass on a simulated mirror that others write, free and damage between any two of the
+// scrubber's calls.
+pub fn scrub_shared(edit patrol: Scrubber, edit shared: SharedMirror, calls: [Call]) {
+  proved require patrol.is_between_passes()
+
+  // A copy is only overwritten if it was found to be bad, and with bytes that pass the checksum
+  // that its block has at that moment. And nobody has written or freed the block since it got the
+  // stamp that the copy was tested against, even with the same bytes.
+  claim before note_overwrite(disk, stamp, bytes, current, replaced) {
+    checker.read_passes(disk, stamp, _) returned false
+      and current == stamp
+      and crc.crc32c(0, bytes) == stamp.checksum
+      and not replaced.has(stamp)
+  }
+
+  with Mirror = edit shared { _ = proved.collect_findings(edit patrol, calls) }
+}
+
+pub type Action = write(Size, List<u8>) | free(Size) | damage(Size, Size, Damage)
+
+pub type SharedMirror {
+  disks: SimulatedMirror,
+
+  // What the others do before each of the scrubber's calls, from the last call to the first.
+  script: List<List<Action>>,
+
+  // The stamp that a block had, each time that one was written or freed.
+  replaced: ProofOnly<List<Stamp?>> = proof_only([]),
+}
+  claim every stamp: Stamp {
+    if @replaced.has(stamp) { @disks.has_replaced(stamp) }
+  }
+
+SharedMirror is Mirror {
+  fn first_allocated(edit self, start: Size, end: Size) -> Stamp? {
+    @let_others_act()
+    with Mirror = edit @disks { Mirror.first_allocated(start, end) }
+  }
+
+  fn read(edit self, disk: Size, block: Size, edit buffer: [u8]) -> Mirror.read {
+    @let_others_act()
+    with Mirror = edit @disks { Mirror.read(disk, block, edit buffer) }
+  }
+
+  fn mend(edit self, disk: Size, stamp: Stamp, bytes: [u8]) -> Mirror.mend {
+    @let_others_act()
+    @mend_now(disk, stamp, bytes)
+  }
+}
+
+fn SharedMirror.mend_now(edit self, disk: Size, stamp: Stamp, bytes: [u8]) -> Mirror.mend {
+  // The claims on `scrub_shared` see every mend that changes anything, and all that it changes.
+  claim note_overwrite(disk, stamp, bytes, _, _) called or identical(@disks, old @disks)
+  claim @disks.keeps_stamps(old @disks) and @disks.keeps_other_copies(old @disks, disk, stamp.block)
+
+  answer = with Mirror = edit @disks { Mirror.mend(disk, stamp, bytes) }
+  if answer is :done {
+    note_overwrite(disk, stamp, bytes, @disks.stamp(stamp.block), @replaced)
+  }
+
+  answer
+}
+
+// This marks a moment for claims to be about.
+fn note_overwrite(
+  _disk: Size,
+  _stamp: Stamp,
+  _bytes: [u8],
+  _current: Stamp?,
+  _replaced: ProofOnly<List<Stamp?>>,
+) {}
+
+fn SharedMirror.let_others_act(edit self) {
+  for action in @script.pop() else [] {
+    spec earlier = @disks
+    match action {
+      :write(block, bytes) => {
+        @disks.write(block, bytes)
+        @replaced = proof_only(@replaced + [earlier.stamp(block)])
+      }
+      :free(block) => {
+        @disks.free(block)
+        @replaced = proof_only(@replaced + [earlier.stamp(block)])
+      }
+      :damage(disk, block, damage) => @disks.damage(disk, block, damage)
+    }
+  }
+}
