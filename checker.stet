@@ -1,7 +1,7 @@
 // Checks one block, a copy at a time, so that a check can stop after any read and go on later.
 
 import crc
-import ./mirror { Mirror, Shape, Stamp, checksum }
+import ./mirror { Mirror, Positive, Shape, Stamp, checksum }
 
 pub type Finding =
   | mended(Spot)    // A bad copy was overwritten from a good one.
@@ -18,7 +18,7 @@ pub type Verdict = healthy | damaged | overtaken
 pub type Check { pub readonly stamp: Stamp, pub readonly next_disk: Size = 0 }
 
 pub type Checker {
-  pub readonly disks: Size,
+  pub readonly disks: Positive,
   pub readonly check: Check? = none,
   bad_disks: List<Size> = [],
 
@@ -28,6 +28,7 @@ pub type Checker {
   spare: List<u8>,
 }
   claim if @check is some(check) and @has_good { crc.crc32c(0, @good) == check.stamp.checksum }
+  claim if @check is some(check) { check.next_disk < @disks }
   claim if @check is some(check) and not @has_good {
     every disk in 0..check.next_disk { @bad_disks.has(disk) }
   }

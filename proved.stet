@@ -78,3 +78,22 @@ pub fn collect_findings(edit patrol: Scrubber, calls: [Call]) -> List<Finding>? 
 
   none
 }
+
+// Every pass ends, whatever the mirror answers, if foreground traffic leaves it a read in each
+// tick.
+pub fn finish_pass(edit patrol: Scrubber, foreground: Size) {
+  require not patrol.is_paused, foreground < patrol.options.read_budget
+  claim terminates
+
+  loop {
+    decreases (
+      patrol.work_left().0,
+      patrol.work_left().1,
+      patrol.work_left().2,
+      patrol.work_left().3,
+      patrol.work_left().4,
+    )
+
+    if patrol.tick(foreground).completed_pass { return }
+  }
+}

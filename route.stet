@@ -89,6 +89,10 @@ pub fn Route.advance(edit self, found_damage: Bool) {
     @has_covered(segment) == ((old self).has_covered(segment) or (old self).current() == segment)
   }
 
+  // The patrol takes a step, or else the search gets nearer to its end.
+  claim @steps_left() < (old self).steps_left()
+    or (@steps_left() == (old self).steps_left() and @search_left() < (old self).search_left())
+
   if @search is some(search) {
     @go_on(search.with_next_checked(found_damage))
     return
@@ -142,6 +146,8 @@ fn Route.go_on(edit self, search: Search) {
       == (old @searched.has(@region(segment)) or search.start <= segment < search.end)
   }
 
+  claim @search_left() <= @segments + 1 - (search.end - search.start)
+
   Search { start, end, first_damaged, last_damaged, .. } = search
   can_go_down = start > 0 and @is_worth_searching(start - 1, first_damaged)
   can_go_up = end < @segments and @is_worth_searching(end, last_damaged)
@@ -179,4 +185,11 @@ spec fn Route.is_in_bounds(self, search: Search) -> Bool {
   search.start <= search.first_damaged <= search.last_damaged < search.end <= @segments
     and @is_worth_searching(search.start, search.first_damaged)
     and @is_worth_searching(search.end - 1, search.last_damaged)
+}
+
+internal spec fn Route.steps_left(self) -> Int { (1 << @width) - @steps }
+
+// More than the segments that the search under way could still check, or 0 if there's none.
+internal spec fn Route.search_left(self) -> Int {
+  if @search is some(search) { @segments + 1 - (search.end - search.start) } else { 0 }
 }

@@ -75,9 +75,17 @@ pub fn Scrubber.new(shape: Shape, options: Options = Options {}) -> Scrubber {
 }
 
 // Until `resume`, ticks leave the mirror alone. The pass keeps its place.
-pub fn Scrubber.pause(edit self) { @is_paused = true }
+pub fn Scrubber.pause(edit self) {
+  claim identical(self, Scrubber { ..old self, is_paused: true })
 
-pub fn Scrubber.resume(edit self) { @is_paused = false }
+  @is_paused = true
+}
+
+pub fn Scrubber.resume(edit self) {
+  claim identical(self, Scrubber { ..old self, is_paused: false })
+
+  @is_paused = false
+}
 
 // Scrubs with what's left of the read budget after `foreground`, which is the number of reads and
 // writes that other users of the mirror need in this tick.
@@ -122,16 +130,28 @@ pub fn Scrubber.tick(edit self, foreground: Size = 0) -> Tick uses mirror.Mirror
   claim @checker.suspects_only_damage_since(old @checker)
   claim every finding in result.findings { (old @checker).is_true(finding) }
 
+  // A tick that may read gets nearer to the end of the pass, and any other changes nothing.
+  claim terminates
+  claim if old @is_paused or foreground >= old @options.read_budget {
+    identical(self, old self) and result == Tick {}
+  } else {
+    result.completed_pass or @is_further_than(old self)
+  }
+
   var tick = Tick {}, skips = 0
   allowance = @options.read_budget - foreground
   if @is_paused or allowance <= 0 { return tick }
   if @route.is_finished() { @start_pass() }
 
   while tick.reads < allowance and skips < @options.skip_budget and not @route.is_finished() {
+    decreases (allowance - tick.reads) + (@options.skip_budget - skips)
     invariant @has_skipped_nothing_since(old self)
     invariant @checker.has_dropped_nothing_since(old @checker, tick.findings)
     invariant @checker.suspects_only_damage_since(old @checker)
     invariant if @checker.check is some(check) { (old @checker).was_given(check.stamp) }
+    invariant (tick.reads + skips == 0 and identical(self, old self))
+      or @route.is_finished()
+      or @is_further_than(old self)
     invariant every finding in tick.findings { (old @checker).is_true(finding) }
 
     if @step(edit tick.findings) { tick.reads += 1 } else { skips += 1 }
@@ -170,6 +190,7 @@ fn Scrubber.step(edit self, edit findings: List<Finding>) -> Bool {
   }
 
   claim (old findings).is_prefix_of(findings)
+  claim @route.is_finished() or @is_further_than(old self)
   claim if @checker.check is some(check) { (old @checker).was_given(check.stamp) }
 
   if @checker.check is none { @find_block() }
@@ -195,6 +216,12 @@ fn Scrubber.unchecked(self) -> Span {
 fn Scrubber.find_block(edit self) {
   proved require @checker.check is none and not @route.is_finished()
   claim @has_skipped_nothing_since(old self)
+  claim if (old self).unchecked().is_empty() {
+    identical(self, old self)
+  } else {
+    @is_further_than(old self)
+  }
+
   claim @checker.suspects_nothing()
   claim if @checker.check is some(check) { (old @checker).was_given(check.stamp) }
 
@@ -210,6 +237,7 @@ fn Scrubber.find_block(edit self) {
 
 fn Scrubber.read_next(edit self, edit findings: List<Finding>) {
   claim @has_skipped_nothing_since(old self)
+  claim @is_further_than(old self)
 
   verdict = @checker.read_next(edit findings)
   if verdict is some(:damaged) { @is_segment_damaged = true }
@@ -219,6 +247,7 @@ fn Scrubber.read_next(edit self, edit findings: List<Finding>) {
 fn Scrubber.finish_segment(edit self) {
   proved require @checker.check is none and @unchecked().is_empty()
   claim @has_skipped_nothing_since(old self)
+  claim @route.is_finished() or @is_further_than(old self)
 
   // A search goes back over segments that were covered before, and those only count once.
   if @route.current() is some(segment) and not @route.has_covered(segment) {
@@ -269,4 +298,15 @@ internal spec fn is_accounted_for(disk: Size, block: Size) -> Bool {
     or any Mirror.first_allocated(start, end) returned found {
       start <= block < if found is some(stamp) { stamp.block } else { end }
     }
+}
+
+// What the pass has left to do, from coarse to fine. A part may only grow if one before it shrinks.
+internal spec fn Scrubber.work_left(self) -> (Int, Int, Int, Int, Int) {
+  copies = if @checker.check is some(check) { @shape.disks - check.next_disk } else { 0 }
+  blocks = max(@shape.blocks - @offset, 0)
+  (Int(@route.is_finished()), @route.steps_left(), @route.search_left(), blocks, copies)
+}
+
+spec fn Scrubber.is_further_than(self, earlier: Scrubber) -> Bool {
+  @work_left() < earlier.work_left()
 }

@@ -15,11 +15,15 @@ pub fn scrub_shared(edit patrol: Scrubber, edit shared: SharedMirror, calls: [Ca
   // A copy is only overwritten if it was found to be bad, and with bytes that pass the checksum
   // that its block has at that moment. And nobody has written or freed the block since it got the
   // stamp that the copy was tested against, even with the same bytes.
-  claim before note_overwrite(disk, stamp, bytes, current, replaced) {
+  claim before note_overwrite(disk, stamp, bytes, is_latest) {
     checker.read_passes(disk, stamp, _) returned false
-      and current == stamp
       and crc.crc32c(0, bytes) == stamp.checksum
-      and not replaced.has(stamp)
+      and is_latest
+  }
+
+  // This is the scrubber's half of that, which keeps the proof quick.
+  claim before SharedMirror.mend(_, disk, stamp, bytes) {
+    checker.read_passes(disk, stamp, _) returned false and crc.crc32c(0, bytes) == stamp.checksum
   }
 
   with Mirror = edit shared { _ = proved.collect_findings(edit patrol, calls) }
@@ -34,7 +38,7 @@ pub type SharedMirror {
   script: List<List<Action>>,
 
   // The stamp that a block had, each time that one was written or freed.
-  replaced: ProofOnly<List<Stamp?>> = proof_only([]),
+  replaced: List<Stamp?> = [],
 }
   claim every stamp: Stamp {
     if @replaced.has(stamp) { @disks.has_replaced(stamp) }
@@ -52,44 +56,42 @@ SharedMirror is Mirror {
   }
 
   fn mend(edit self, disk: Size, stamp: Stamp, bytes: [u8]) -> Mirror.mend {
+    // This is the simulator's half of the claim on `scrub_shared`.
+    claim before note_overwrite(noted_disk, noted_stamp, noted_bytes, is_latest) {
+      is_latest and noted_disk == disk and noted_stamp == stamp and noted_bytes == bytes
+    }
+
     @let_others_act()
     @mend_now(disk, stamp, bytes)
   }
 }
 
 fn SharedMirror.mend_now(edit self, disk: Size, stamp: Stamp, bytes: [u8]) -> Mirror.mend {
-  // The claims on `scrub_shared` see every mend that changes anything, and all that it changes.
-  claim note_overwrite(disk, stamp, bytes, _, _) called or identical(@disks, old @disks)
+  // The claim on `scrub_shared` sees every mend that changes anything, and all that it changes.
+  claim note_overwrite(disk, stamp, bytes, _) called or identical(@disks, old @disks)
   claim @disks.keeps_stamps(old @disks) and @disks.keeps_other_copies(old @disks, disk, stamp.block)
 
   answer = with Mirror = edit @disks { Mirror.mend(disk, stamp, bytes) }
-  if answer is :done {
-    note_overwrite(disk, stamp, bytes, @disks.stamp(stamp.block), @replaced)
-  }
-
+  is_latest = @disks.stamp(stamp.block) == stamp and not @replaced.has(stamp)
+  if answer is :done { note_overwrite(disk, stamp, bytes, is_latest) }
   answer
 }
 
-// This marks a moment for claims to be about.
-fn note_overwrite(
-  _disk: Size,
-  _stamp: Stamp,
-  _bytes: [u8],
-  _current: Stamp?,
-  _replaced: ProofOnly<List<Stamp?>>,
-) {}
+// This marks a moment for a claim to be about.
+fn note_overwrite(_disk: Size, _stamp: Stamp, _bytes: [u8], _is_latest: Bool) {}
 
 fn SharedMirror.let_others_act(edit self) {
   for action in @script.pop() else [] {
-    spec earlier = @disks
     match action {
       :write(block, bytes) => {
+        stamp = @disks.stamp(block)
         @disks.write(block, bytes)
-        @replaced = proof_only(@replaced + [earlier.stamp(block)])
+        @replaced.push(stamp)
       }
       :free(block) => {
+        stamp = @disks.stamp(block)
         @disks.free(block)
-        @replaced = proof_only(@replaced + [earlier.stamp(block)])
+        @replaced.push(stamp)
       }
       :damage(disk, block, damage) => @disks.damage(disk, block, damage)
     }
