@@ -130,6 +130,12 @@ pub fn Scrubber.tick(edit self, foreground: Size = 0) -> Tick uses mirror.Mirror
   claim @checker.suspects_only_damage_since(old @checker)
   claim every finding in result.findings { (old @checker).is_true(finding) }
 
+  // It only stops short of its budget at the end of a pass, or when it has used up its skips.
+  claim Scrubber.step.calls.size <= result.reads + old @options.skip_budget
+  claim if not old @is_paused and result.reads < old @options.read_budget - foreground {
+    result.completed_pass or Scrubber.step.calls.size == result.reads + old @options.skip_budget
+  }
+
   // A tick that may read gets nearer to the end of the pass, and any other changes nothing.
   claim terminates
   claim if old @is_paused or foreground >= old @options.read_budget {
@@ -152,6 +158,7 @@ pub fn Scrubber.tick(edit self, foreground: Size = 0) -> Tick uses mirror.Mirror
     invariant (tick.reads + skips == 0 and identical(self, old self))
       or @route.is_finished()
       or @is_further_than(old self)
+    invariant Scrubber.step.calls.size == tick.reads + skips
     invariant every finding in tick.findings { (old @checker).is_true(finding) }
 
     if @step(edit tick.findings) { tick.reads += 1 } else { skips += 1 }
@@ -238,6 +245,10 @@ fn Scrubber.find_block(edit self) {
 fn Scrubber.read_next(edit self, edit findings: List<Finding>) {
   claim @has_skipped_nothing_since(old self)
   claim @is_further_than(old self)
+
+  // Only real damage marks the segment for a search, and nothing here clears the mark.
+  claim @is_segment_damaged
+    == (old @is_segment_damaged or Checker.read_next returned some(:damaged))
 
   verdict = @checker.read_next(edit findings)
   if verdict is some(:damaged) { @is_segment_damaged = true }
