@@ -109,6 +109,12 @@ test "the report counts repairs and losses, for the latest pass and for all of t
   }
 }
 
+test "a report's text gives each count of the latest pass in its place" {
+  latest_pass = Tally { reads: 12, checked: 6, mended: 3, unmended: 2, lost: 1 }
+  report = Report { covered_blocks: 7, blocks: 9, latest_pass }
+  expect "{report}" == "7 of 9 blocks covered in 12 reads: 3 mended, 2 unmended, 1 lost"
+}
+
 test "a block that's written in every tick doesn't hold up the pass" {
   var disks = full_mirror(1), scrubber = Scrubber(disks.shape, Options { read_budget: 1 })
   for text in ["one!", "two!"] {
@@ -118,6 +124,19 @@ test "a block that's written in every tick doesn't hold up the pass" {
 
   expect scrubber.report.completed_passes == 1
   expect scrubber.report.latest_pass == Tally { reads: 2, checked: 1, overtaken: 1 }
+}
+
+test "a dead spot in a block that was overtaken is reported by the next pass" {
+  var disks = full_mirror(1), scrubber = Scrubber(disks.shape, Options { read_budget: 1 })
+  disks.damage(0, 0, :dead)
+  with Mirror = edit disks { _ = scrubber.tick() }
+  disks.write(0, "new!")
+  with Mirror = edit disks {
+    expect scrubber.finish_pass().is_empty()
+    expect scrubber.finish_pass() == [:unmended(Spot { disk: 0, block: 0 })]
+  }
+
+  expect scrubber.report.latest_pass.overtaken == 0 and scrubber.report.all_passes.overtaken == 1
 }
 
 test "a scratch is mended soon after the patrol touches it" {

@@ -18,6 +18,8 @@ data Truth {
   seen_bad: Set<Int> = Set(),
 }
 
+fn Truth.is_covered(self, shape: Shape) -> Bool { not @is_owed or @disks_read.size == shape.disks }
+
 type BusyMirror {
   disks: SimulatedMirror,
   truths: List<Truth>,
@@ -131,12 +133,20 @@ fn checked_tick(edit patrol: Scrubber, edit busy: BusyMirror) -> Bool {
     expect truth.seen_bad.is_empty() or (block == busy.last_block and busy.is_mid_block)
   }
 
+  // A block is only called covered once it has been read, and the report counts just those blocks.
+  covered =
+    List.filled_by(busy.truths.size, block => block).filter(block => patrol.has_covered(block))
+  expect patrol.report.covered_blocks == covered.size
+  if tick.reads > 0 or tick.completed_pass {
+    expect covered.all(block => busy.truths[block].is_covered(busy.disks.shape))
+  }
+
   tick.completed_pass
 }
 
 test "the rules hold whatever the mirror's other users do" (seed: u64) {
   var rng = random.new(seed)
-  shape = Shape { disks: 1 + rng.below(3), blocks: 1 + rng.below(40), block_size: 8 }
+  shape = Shape { disks: 1 + rng.below(6), blocks: 1 + rng.below(40), block_size: 8 }
   var patrol = Scrubber(shape, Options {
     read_budget: 1 + rng.below(8),
     skip_budget: 1 + rng.below(4),
@@ -164,7 +174,7 @@ test "the rules hold whatever the mirror's other users do" (seed: u64) {
 
     // Rule 3.
     expect not busy.is_mid_block
-    expect busy.truths.all(truth => not truth.is_owed or truth.disks_read.size == shape.disks)
+    expect busy.truths.all(truth => truth.is_covered(shape))
     expect patrol.report.covered_blocks == shape.blocks
     expect patrol.report.latest_pass.reads <= 3 * shape.blocks * shape.disks
   }
