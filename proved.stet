@@ -59,7 +59,6 @@ pub fn collect_findings(edit patrol: Scrubber, calls: [Call]) -> List<Finding>? 
 
   var findings = List<Finding>()
   for call in calls {
-    invariant patrol.checker.disks == old patrol.checker.disks
     invariant patrol.checker.has_dropped_nothing_since(old patrol.checker, findings)
     invariant patrol.checker.suspects_only_damage_since(old patrol.checker)
     invariant every finding in findings { (old patrol.checker).is_true(finding) }
