@@ -60,9 +60,13 @@ pub type Scrubber {
     @offset > 0 and check.stamp.block == @unchecked().start - 1
   }
 
+  // The budget that a tick's claims speak of is always the one that the caller chose.
+  claim every pub method { @options == old @options and @shape == old @shape }
+
 // Every tick has to be given the same mirror, which has this shape.
 pub fn Scrubber.new(shape: Shape, options: Options = Options {}) -> Scrubber {
-  claim result.shape == shape and result.is_between_passes()
+  claim result.shape == shape and result.options == options
+  claim result.is_between_passes() and not result.is_paused
 
   segments = shape.blocks.ceil_div(options.segment_blocks)
   Scrubber {
@@ -138,6 +142,7 @@ pub fn Scrubber.tick(edit self, foreground: Size = 0) -> Tick uses mirror.Mirror
 
   // A tick that may read gets nearer to the end of the pass, and any other changes nothing.
   claim terminates
+  claim @is_paused == old @is_paused
   claim if old @is_paused or foreground >= old @options.read_budget {
     identical(self, old self) and result == Tick {}
   } else {
