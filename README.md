@@ -50,17 +50,36 @@ The options are described at the top of scrubber.stet.
 Provide the three operations of the port in mirror.stet, as simulator.stet does. Checksums are CRC-32C. Each write has to give its block a new generation, and **your `mend` has to compare the stamp and write in one step**, as under the block's lock. That's what stops a repair from landing on a write that came a moment before it.
 
 ## What's proved
-- A tick never makes more reads than foreground traffic has left of its budget. If that's none, or the scrubber is paused, it doesn't touch the mirror.
-- The scrubber only writes bytes that pass the block's checksum, and only under the stamp that the mirror has just given for that block.
-- The simulated mirror gives each write a new generation, and changes nothing for a mend whose stamp isn't the current one. With the line above, that's what keeps a repair off a newer write. For your own mirror, this half is up to you.
-- A completed pass has asked to read every copy of every block, apart from blocks that the mirror said were free during that pass, whatever ticks and pauses it took (proved.stet).
+With any mirror, whatever it answers:
+- **The budget.** A tick never makes more reads than foreground traffic has left of the budget that you chose. It only makes fewer if it completes a pass or uses up its `skip_budget`.
+- **Pauses.** If no reads are left, or the scrubber is paused, a tick changes nothing and doesn't touch the mirror. `pause` and `resume` change nothing but `is_paused`.
+- **What's written.** A copy is only mended if it failed its check, and only with bytes that pass the block's checksum. The mend carries the stamp that the check began with, which the mirror has just confirmed.
+- **Coverage.** A completed pass has asked to read every copy of every block, apart from blocks that the mirror said were free during that pass, whatever ticks and pauses it took (proved.stet).
+- **Damage is answered.** Each copy that a completed pass couldn't read, or that failed its checksum, is in the pass's findings as mended, unmended or part of a lost block. The exception is a block that the mirror showed to have been written or freed during the pass.
+- **Findings are true.** A copy is only called mended or unmended if the mirror said so. A block is only called lost if every copy failed under one stamp, which the mirror confirmed after the last read.
+- **A pass ends.** Every tick that may read brings it nearer to its end, so it can't go on forever (proved.stet). This assumes that the mirror's operations return, and doesn't rule out a panic.
+
+Of the simulated mirror:
+- No old stamp ever comes back. A write gives its block a new generation, and no operation changes another block's stamp. `damage` and `mend` change no stamp at all.
+- `first_allocated` gives a block's current stamp, and passes over no allocated block.
+- A write stores its bytes on each disk whose spot isn't dead, and a read returns what's held. `damage` and `mend` change only the one copy, and a mend whose stamp isn't the current one changes nothing.
+
+Of the two together (sharing.stet):
+- **A repair never lands on a newer write,** even if others write, free and damage blocks between any two of the scrubber's calls. If a mend changes anything, then nobody has written or freed the block since it got the stamp that the bad copy was tested against, and the bytes pass the checksum that the block has at that moment.
+
+### Where the proofs stop
+- With your own mirror, it's up to you that `mend` refuses an old stamp, and that `first_allocated` passes over no allocated block.
+- Coverage is in two claims: the scrubber only skips what the mirror calls free, and the simulator only calls free what is. The two together are only tested.
+- A good copy is one that passes CRC-32C, so damage that leaves the checksum the same isn't noticed.
+- The simulator's claims are in terms of `peek` and `stamp`. What each kind of damage does to its copy is only tested.
+- The proofs take std and bitset as correct.
 
 ## What's only tested
-- That each bad copy is noticed, and mended or reported, that a good one is left alone, and that the report's numbers are right. tests/plain.tests compares the results with a plain scrub.
-- That no healthy block is called lost, and that the rules hold when writes, frees and damage come between any two of the scrubber's calls (tests/busy.tests).
-- That the simulated mirror stores and returns the right bytes.
-- That a pass ends, that it checks no block more than three times, the order of the patrol and the search, and the memory that they take.
+- The report's numbers and `has_covered`, and that nothing is reported twice. tests/busy.tests checks these and the rules above after every tick, while writes, frees and damage come between any two of the scrubber's calls.
+- That a pass leaves the same bytes as a plain scrub, and makes the same reads however it's paused or crowded out (tests/plain.tests).
+- The order of the patrol and the search, that damage starts a search and an overtaken block doesn't, that a pass checks no block more than three times, and the memory that it takes.
 
+## What's checked at run time
 Indexes, sums and the range of a mirror's answers are checked at run time where they aren't proved. A block or a disk that's outside the mirror's shape is a panic.
 
 ## Speed
