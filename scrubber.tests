@@ -139,6 +139,42 @@ test "a dead spot in a block that was overtaken is reported by the next pass" {
   expect scrubber.report.latest_pass.overtaken == 0 and scrubber.report.all_passes.overtaken == 1
 }
 
+test "a block that's written and then damaged during a pause is mended by that pass" {
+  var disks = full_mirror(4), scrubber = Scrubber(disks.shape)
+  with Mirror = edit disks { expect scrubber.tick(foreground: 255).reads == 1 }
+  scrubber.pause()
+  disks.write(0, "new!")
+  disks.damage(1, 0, :flipped(0))
+  scrubber.resume()
+  expect (with Mirror = edit disks { scrubber.finish_pass() })
+    == [:mended(Spot { disk: 1, block: 0 })]
+  expect disks.peek(1, 0) == disks.peek(0, 0)
+}
+
+test "each pass reports a lost block that's written between every two ticks" {
+  var disks = SimulatedMirror(Shape { disks: 3, blocks: 200, block_size: 4 })
+  for block in 0..200 { disks.write(block, "data") }
+
+  // The default budget of 256 reads runs out in the middle of this block, in every pass.
+  for disk in 0..3 { disks.damage(disk, 85, :dead) }
+  var scrubber = Scrubber(disks.shape)
+  while scrubber.report.completed_passes < 5 {
+    disks.write(85, "busy")
+    with Mirror = edit disks { _ = scrubber.tick() }
+  }
+
+  expect scrubber.report.all_passes.lost == 5
+}
+
+test "a dead spot is reported even if the mirror refuses its first mend as stale" {
+  var disks = full_mirror(1), scrubber = Scrubber(disks.shape)
+  disks.damage(1, 0, :dead)
+  with Mirror = edit disks {
+    Mirror.mend.answer_next(:stale)
+    expect scrubber.finish_pass() == [:unmended(Spot { disk: 1, block: 0 })]
+  }
+}
+
 test "a scratch is mended soon after the patrol touches it" {
   var disks = full_mirror(1024)
   for block in 700..712 { disks.damage(1, block, :unreadable) }
