@@ -16,6 +16,12 @@ data Truth {
 
   // The disks whose copy was read while it was bad, and has had no write, mend or verdict since.
   seen_bad: Set<Int> = Set(),
+
+  // The disks whose copy was bad when this pass last read it, under any stamp, and has been neither
+  // reported nor healed since.
+  hidden: Set<Int> = Set(),
+
+  changes: Int = 0,  // How often it has been written or freed in this pass.
 }
 
 fn Truth.is_covered(self, shape: Shape) -> Bool { not @is_owed or @disks_read.size == shape.disks }
@@ -38,6 +44,10 @@ fn BusyMirror.write(edit self, block: Size) {
   @truths[block].written = bytes
   @truths[block].is_overtaken = true
   @truths[block].seen_bad.clear()
+  @truths[block].changes += 1
+  for disk in 0..@disks.shape.disks {
+    if @disks.peek(disk, block) == bytes[..] { @truths[block].hidden.swap_remove(disk) }
+  }
 }
 
 // Lets the others act. Half the time, they pick the block that the scrubber is on.
@@ -53,7 +63,7 @@ fn BusyMirror.interfere(edit self) {
       14 => @disks.damage(disk, block, :dead)
       else => {
         @disks.free(block)
-        @truths[block] = Truth {}
+        @truths[block] = Truth { changes: @truths[block].changes + 1 }
       }
     }
   }
@@ -66,6 +76,7 @@ BusyMirror is Mirror {
     // A block is lost if every copy was bad, and no write has saved it by the scrubber's next look.
     if @truths[@last_block].seen_bad.size == @disks.shape.disks {
       @truths[@last_block].seen_bad.clear()
+      @truths[@last_block].hidden.clear()
       @due.push(:lost(@last_block))
       @tally.lost += 1
     }
@@ -87,6 +98,7 @@ BusyMirror is Mirror {
     truth.disks_read.add(disk)
     is_bad = truth.written is some(written) and (answer is :failed or buffer != written[..])
     if is_bad and not truth.is_overtaken { truth.seen_bad.add(disk) }
+    if is_bad { truth.hidden.add(disk) } else { truth.hidden.swap_remove(disk) }
     answer
   }
 
@@ -99,6 +111,7 @@ BusyMirror is Mirror {
     expect @truths[stamp.block].written == copy bytes
     expect @truths[stamp.block].seen_bad.has(disk)
     @truths[stamp.block].seen_bad.swap_remove(disk)
+    @truths[stamp.block].hidden.swap_remove(disk)
     spot = Spot { disk, block: stamp.block }
     if answer is :done {
       @due.push(:mended(spot))
@@ -177,5 +190,8 @@ test "the rules hold whatever the mirror's other users do" (seed: u64) {
     expect busy.truths.all(truth => truth.is_covered(shape))
     expect patrol.report.covered_blocks == shape.blocks
     expect patrol.report.latest_pass.reads <= 3 * shape.blocks * shape.disks
+
+    // Rule 5. One write can't hide damage from a pass, whenever it comes.
+    expect busy.truths.all(truth => truth.hidden.is_empty() or truth.changes > 1)
   }
 }
