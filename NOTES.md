@@ -1,7 +1,7 @@
 # Notes
 
 ## Open questions
-- **Does rule 5 cover damage in a block that's written in the middle of its check?** We assume not, since the write replaces the copies. But a dead spot misses the write, and isn't reported until a later check. If the block is written during every check, it never is.
+- **How hard should a pass try to check a block that keeps being written?** We assume twice, so that a busy block can't hold up the pass. If writes overtake both checks, its damage waits for a later pass, and if that happens in every pass, a dead spot in it is never reported.
 - **Does a pass have to cover a block that's allocated while it runs?** We assume not. It covers every block that stays allocated from its start to its end, and the next pass covers the rest.
 - **Does a pause include a restart of the program?** We assume not. A scrubber lives in memory, and a new one starts a new pass.
 - **May foreground traffic starve the scrubber?** We assume so. While it uses the whole budget, nothing is scrubbed.
@@ -20,7 +20,8 @@
 - Mends don't count against the read budget, and a mended copy isn't read back until the next pass.
 - Budget that a tick doesn't use isn't saved for later.
 - A tick ends when it completes a pass. The caller decides when the next starts, by ticking again.
-- If a block is written or freed in the middle of its check, a mismatch isn't reported or searched around, since every copy has been replaced. It's counted as overtaken, and as covered. If the write only comes once mending has begun, the rest of the mends are dropped, but the damage was real, so it's searched around.
+- If a block is written or freed in the middle of its check, a mismatch isn't reported or searched around. The check is counted as overtaken, and the block is checked once more, straight away.
+- If that write only comes once mending has begun, the rest of the mends are left to the second check, but the damage was real, so it's searched around. A copy that the first check had reported is reported again if it's still bad.
 - A search reads again what the patrol had already passed nearby, since the damage may be newer than that.
 - Damage is fresh if this pass hasn't met it. So what can't be mended is reported, and searched around, once in each pass.
 - Once a search has finished with a damaged region, the pass doesn't return to it. Later damage there waits for the next pass.

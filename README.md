@@ -77,7 +77,7 @@ Of the two together (sharing.stet):
 ## What's only tested
 - The report's numbers and `has_covered`, and that nothing is reported twice. tests/busy.tests checks these and the rules above after every tick, while writes, frees and damage come between any two of the scrubber's calls.
 - That a pass leaves the same bytes as a plain scrub, and makes the same reads however it's paused or crowded out (tests/plain.tests).
-- The order of the patrol and the search, that damage starts a search and an overtaken block doesn't, that a pass checks no block more than three times, and the memory that it takes.
+- The order of the patrol and the search, that damage starts a search and an overtaken block doesn't, that a pass visits no block more than three times, and the memory that it takes.
 
 ## What's checked at run time
 Indexes, sums and the range of a mirror's answers are checked at run time where they aren't proved. A block or a disk that's outside the mirror's shape is a panic.

@@ -10,9 +10,15 @@ pub type Finding =
 
 pub data Spot { disk: Size, block: Size }
 
-// A block is overtaken if a copy didn't match because of a foreground write, or a free. There's
-// nothing to mend then, since that replaced every copy.
-pub type Verdict = healthy | damaged | overtaken
+// A check is overtaken if a copy didn't pass, and the block has been written or freed since it
+// began. Nothing can be mended under its stamp then, and the block may or may not still be damaged.
+// If the write only came once mending had begun, the damage is known to have been real.
+pub table Verdict      | found_damage: Bool | is_overtaken: Bool {
+  healthy              | false              | false
+  damaged              | true               | false
+  overtaken            | false              | true
+  overtaken_in_mending | true               | true
+}
 
 // A block's check, from its first read to its verdict.
 pub type Check { pub readonly stamp: Stamp, pub readonly next_disk: Size = 0 }
@@ -109,7 +115,7 @@ fn Checker.settle(self, stamp: Stamp, edit findings: List<Finding>) -> Verdict {
     match Mirror.mend(disk, stamp, @good) {
       :done => findings.push(:mended(Spot { disk, block }))
       :failed => findings.push(:unmended(Spot { disk, block }))
-      :stale => break  // The damage was real, but a write has replaced it just now.
+      :stale => return :overtaken_in_mending
     }
   }
 

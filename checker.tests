@@ -82,7 +82,7 @@ test "a mend that the mirror refuses as stale isn't reported, and ends the mendi
   for disk in 0..2 { disks.damage(disk, 1, :unreadable) }
   with Mirror = edit disks {
     Mirror.mend.answer_next(:stale)
-    expect checker.finish() == (:damaged, [])
+    expect checker.finish() == (:overtaken_in_mending, [])
     expect Mirror.mend.calls.size == 1
   }
 }

@@ -91,6 +91,7 @@ pub fn finish_pass(edit patrol: Scrubber, foreground: Size) {
       patrol.work_left().2,
       patrol.work_left().3,
       patrol.work_left().4,
+      patrol.work_left().5,
     )
 
     if patrol.tick(foreground).completed_pass { return }

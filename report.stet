@@ -5,7 +5,7 @@ import ./checker { Finding, Verdict }
 pub data Tally {
   reads: Int = 0,
   checked: Int = 0,    // Checks of a block, each of which read every copy.
-  overtaken: Int = 0,  // Those of them that a foreground write or a free made pointless.
+  overtaken: Int = 0,  // Those of them that a foreground write or a free cut short.
   mended: Int = 0,     // Bad copies that were overwritten.
   unmended: Int = 0,   // Bad copies that couldn't be written.
   lost: Int = 0,       // Blocks with no good copy.
@@ -51,7 +51,7 @@ internal fn Report.count_finding(edit self, finding: Finding) {
 fn Tally.count_read(edit self, verdict: Verdict?) {
   @reads += 1
   if verdict is not none { @checked += 1 }
-  if verdict is some(:overtaken) { @overtaken += 1 }
+  if verdict is some(ended) and ended.is_overtaken { @overtaken += 1 }
 }
 
 fn Tally.count_finding(edit self, finding: Finding) {

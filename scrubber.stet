@@ -48,6 +48,9 @@ pub type Scrubber {
 
   // How many blocks of the route's current segment have been started on, or found to be free.
   offset: Size = 0,
+
+  // What `offset` was when it last went back for a second check, so that no block gets a third.
+  rewound_from: Size = 0,
   is_segment_damaged: Bool = false,
 }
   claim @checker.disks == @shape.disks
@@ -253,11 +256,21 @@ fn Scrubber.read_next(edit self, edit findings: List<Finding>) {
 
   // Only real damage marks the segment for a search, and nothing here clears the mark.
   claim @is_segment_damaged
-    == (old @is_segment_damaged or Checker.read_next returned some(:damaged))
+    == (old @is_segment_damaged
+      or Checker.read_next returned some(:damaged)
+      or Checker.read_next returned some(:overtaken_in_mending))
 
-  verdict = @checker.read_next(edit findings)
-  if verdict is some(:damaged) { @is_segment_damaged = true }
-  @report.count_read(verdict)
+  outcome = @checker.read_next(edit findings)
+  @report.count_read(outcome)
+  verdict = outcome else return
+  if verdict.found_damage { @is_segment_damaged = true }
+
+  // A write doesn't heal a dead spot, or damage that came after it, so the block is checked again.
+  // That's only done once, or a busy block could hold up the pass for good.
+  if verdict.is_overtaken and @offset > @rewound_from {
+    @rewound_from = @offset
+    @offset -= 1
+  }
 }
 
 fn Scrubber.finish_segment(edit self) {
@@ -272,6 +285,7 @@ fn Scrubber.finish_segment(edit self) {
 
   @route.advance(@is_segment_damaged)
   @offset = 0
+  @rewound_from = 0
   @is_segment_damaged = false
 }
 
@@ -317,10 +331,11 @@ internal spec fn is_accounted_for(disk: Size, block: Size) -> Bool {
 }
 
 // What the pass has left to do, from coarse to fine. A part may only grow if one before it shrinks.
-internal spec fn Scrubber.work_left(self) -> (Int, Int, Int, Int, Int) {
+internal spec fn Scrubber.work_left(self) -> (Int, Int, Int, Int, Int, Int) {
   copies = if @checker.check is some(check) { @shape.disks - check.next_disk } else { 0 }
+  rewinds = max(@shape.blocks - @rewound_from, 0)
   blocks = max(@shape.blocks - @offset, 0)
-  (Int(@route.is_finished()), @route.steps_left(), @route.search_left(), blocks, copies)
+  (Int(@route.is_finished()), @route.steps_left(), @route.search_left(), rewinds, blocks, copies)
 }
 
 spec fn Scrubber.is_further_than(self, earlier: Scrubber) -> Bool {

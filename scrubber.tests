@@ -117,23 +117,24 @@ test "a report's text gives each count of the latest pass in its place" {
 
 test "a block that's written in every tick doesn't hold up the pass" {
   var disks = full_mirror(1), scrubber = Scrubber(disks.shape, Options { read_budget: 1 })
-  for text in ["one!", "two!"] {
+  for text in ["1st!", "2nd!", "3rd!", "4th!"] {
     disks.write(0, text)
     with Mirror = edit disks { _ = scrubber.tick() }
   }
 
   expect scrubber.report.completed_passes == 1
-  expect scrubber.report.latest_pass == Tally { reads: 2, checked: 1, overtaken: 1 }
+  expect scrubber.report.latest_pass == Tally { reads: 4, checked: 2, overtaken: 2 }
 }
 
-test "a dead spot in a block that was overtaken is reported by the next pass" {
+test "a dead spot in a block that was overtaken is reported by that pass, and the next" {
   var disks = full_mirror(1), scrubber = Scrubber(disks.shape, Options { read_budget: 1 })
   disks.damage(0, 0, :dead)
   with Mirror = edit disks { _ = scrubber.tick() }
   disks.write(0, "new!")
   with Mirror = edit disks {
-    expect scrubber.finish_pass().is_empty()
-    expect scrubber.finish_pass() == [:unmended(Spot { disk: 0, block: 0 })]
+    for _ in 0..2 {
+      expect scrubber.finish_pass() == [:unmended(Spot { disk: 0, block: 0 })]
+    }
   }
 
   expect scrubber.report.latest_pass.overtaken == 0 and scrubber.report.all_passes.overtaken == 1
@@ -246,6 +247,23 @@ test "a block that's overtaken isn't searched around" {
   })
 
   expect order == patrol_order
+}
+
+test "damage is searched around even if a write heals it just before its mend" {
+  var disks = full_mirror(16), scrubber = Scrubber(disks.shape, stepwise)
+  disks.damage(0, 8, :unreadable)
+  with Mirror = edit disks {
+    Mirror.mend.answer_next(:stale)
+    while Mirror.mend.calls.is_empty() { _ = scrubber.tick() }
+  }
+
+  disks.write(8, "new!")
+  with Mirror = edit disks {
+    expect scrubber.finish_pass().is_empty()
+    var order = Mirror.read.calls.map(call => call.args.block / stepwise.segment_blocks)
+    order.dedup()
+    expect order == search_order
+  }
 }
 
 test "an overtaken block doesn't call off the search for damage beside it" {

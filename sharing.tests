@@ -29,7 +29,6 @@ test "a write is never undone, even if it has the same checksum as the one befor
   expect second_copy([write], before_call) == newer
   expect second_copy([:free(0), write], before_call) == newer
 
-  // The old bytes aren't used to mend the new ones either. A check that starts later has the new.
-  expected: Text? = if before_call == 0 { newer } else { none }
-  expect second_copy([write, :damage(1, 0, :unreadable)], before_call) == expected
+  // The old bytes aren't used to mend the new ones either. It takes a check that starts later.
+  expect second_copy([write, :damage(1, 0, :unreadable)], before_call) == newer
 }

@@ -189,7 +189,8 @@ test "the rules hold whatever the mirror's other users do" (seed: u64) {
     expect not busy.is_mid_block
     expect busy.truths.all(truth => truth.is_covered(shape))
     expect patrol.report.covered_blocks == shape.blocks
-    expect patrol.report.latest_pass.reads <= 3 * shape.blocks * shape.disks
+    pass = patrol.report.latest_pass
+    expect pass.reads <= (3 * shape.blocks + pass.overtaken) * shape.disks
 
     // Rule 5. One write can't hide damage from a pass, whenever it comes.
     expect busy.truths.all(truth => truth.hidden.is_empty() or truth.changes > 1)
