@@ -126,6 +126,18 @@ test "a block that's written in every tick doesn't hold up the pass" {
   expect scrubber.report.latest_pass == Tally { reads: 4, checked: 2, overtaken: 2 }
 }
 
+test "the report says so if writes kept a block from being verified" {
+  var disks = full_mirror(1), scrubber = Scrubber(disks.shape, Options { read_budget: 1 })
+  for disk in 0..2 { disks.damage(disk, 0, :dead) }
+  while scrubber.report.completed_passes < 2 {
+    disks.write(0, "busy")
+    with Mirror = edit disks { _ = scrubber.tick() }
+  }
+
+  expect "{scrubber.report}"
+    == "1 of 1 blocks covered in 4 reads: 0 mended, 0 unmended, 0 lost, 1 unverified"
+}
+
 test "a dead spot in a block that was overtaken is reported by that pass, and the next" {
   var disks = full_mirror(1), scrubber = Scrubber(disks.shape, Options { read_budget: 1 })
   disks.damage(0, 0, :dead)
