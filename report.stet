@@ -9,6 +9,9 @@ pub data Tally {
   mended: Int = 0,     // Bad copies that were overwritten.
   unmended: Int = 0,   // Bad copies that couldn't be written.
   lost: Int = 0,       // Blocks with no good copy.
+
+  // Blocks whose second check was overtaken too. They count as covered, but may be damaged.
+  unverified: Int = 0,
 }
 
 pub data Report {

@@ -260,6 +260,13 @@ fn Scrubber.read_next(edit self, edit findings: List<Finding>) {
       or Checker.read_next returned some(:damaged)
       or Checker.read_next returned some(:overtaken_in_mending))
 
+  // After an overtaken check, the block is either the next to be checked or counted as unverified.
+  claim if old @checker.check is some(check) {
+    spec is_given_up = (any Checker.read_next returned some(verdict) { verdict.is_overtaken })
+      and @unchecked().start != check.stamp.block
+    @report.latest_pass.unverified == old @report.latest_pass.unverified + Int(is_given_up)
+  }
+
   outcome = @checker.read_next(edit findings)
   @report.count_read(outcome)
   verdict = outcome else return

@@ -35,7 +35,7 @@ type BusyMirror {
   last_block: Size = 0,
   is_mid_block: Bool = false,  // Whether that block has copies left to read.
   due: List<Finding> = [],     // What this tick has to report.
-  tally: Tally = Tally {},     // What the report has to count, apart from overtaken checks.
+  tally: Tally = Tally {},     // What the report has to count, apart from what's overtaken.
 }
 
 fn BusyMirror.write(edit self, block: Size) {
@@ -141,7 +141,7 @@ fn checked_tick(edit patrol: Scrubber, edit busy: BusyMirror) -> Bool {
   // Rule 5. The tick reports just what happened, and leaves no damage that it read unanswered,
   // except in a block that it's still reading.
   expect tick.findings == busy.due
-  expect (Tally { ..patrol.report.all_passes, overtaken: 0 }) == busy.tally
+  expect (Tally { ..patrol.report.all_passes, overtaken: 0, unverified: 0 }) == busy.tally
   for block, truth in busy.truths {
     expect truth.seen_bad.is_empty() or (block == busy.last_block and busy.is_mid_block)
   }
@@ -179,6 +179,7 @@ test "the rules hold whatever the mirror's other users do" (seed: u64) {
       truth = Truth { written: truth.written, is_owed: truth.written is not none }
     }
 
+    unverified_before = patrol.report.all_passes.unverified
     var ticks = 0
     while not checked_tick(edit patrol, edit busy) {
       ticks += 1
@@ -194,5 +195,10 @@ test "the rules hold whatever the mirror's other users do" (seed: u64) {
 
     // Rule 5. One write can't hide damage from a pass, whenever it comes.
     expect busy.truths.all(truth => truth.hidden.is_empty() or truth.changes > 1)
+
+    // If more writes do, the report says so. And it takes two to leave a block unverified.
+    expect busy.truths.count(truth => not truth.hidden.is_empty()) <= pass.unverified
+    expect pass.unverified <= busy.truths.sum(truth => truth.changes / 2)
+    expect patrol.report.all_passes.unverified == unverified_before + pass.unverified
   }
 }
