@@ -1,7 +1,7 @@
 # Notes
 
 ## Open questions
-- **How hard should a pass try to check a block that keeps being written?** We assume twice, so that a busy block can't hold up the pass. If writes overtake both checks, its damage waits for a later pass, and if that happens in every pass, a dead spot in it is never reported.
+- **How hard should a pass try to check a block that keeps being written?** We assume twice, so that a busy block can't hold up the pass. If writes overtake both checks, the report counts it as unverified, and its damage waits for a later pass. That can happen in every pass, to a block that's written between every two ticks while traffic leaves only a few reads. The report doesn't say which block it is. A new kind of finding could, but every caller's `match` would then need another arm.
 - **Does a pass have to cover a block that's allocated while it runs?** We assume not. It covers every block that stays allocated from its start to its end, and the next pass covers the rest.
 - **Does a pause include a restart of the program?** We assume not. A scrubber lives in memory, and a new one starts a new pass.
 - **May foreground traffic starve the scrubber?** We assume so. While it uses the whole budget, nothing is scrubbed.
@@ -11,7 +11,7 @@
 2. A repair never undoes a newer write of mine.
 3. When a pass is reported complete, every copy of every allocated block was read, however often the pass was paused.
 4. A tick never reads more than my traffic has left of its budget.
-5. Damage that the scrubber reads is mended if a good copy exists, and I'm told if it can't be. A healthy block is never called lost.
+5. Damage that the scrubber reads is mended if a good copy exists, and I'm told if it can't be, or that writes kept a block from being verified. A healthy block is never called lost.
 6. Every pass ends if it's given reads, however bad the disks are.
 
 ## Other rules

@@ -43,6 +43,7 @@ For a demo that draws a whole pass, build demo/main.stet with `stet build demo/m
 - **It searches around damage.** It then works outward from the bad segment until it has checked that region and the two beside it, and follows any more damage that it meets.
 - **It's small.** It keeps two bits for each region, and two block buffers. With the default options and 4 KiB blocks, a segment is 1 MiB, a region is 128 MiB, and the bits for 16 TiB take 32 KiB.
 - **It reports.** Each tick returns its repairs and losses. `report` has the coverage and the counts, and `has_covered(block)` says where the pass has been.
+- **It allows for writes.** If a write spoils a block's check, the block is checked again. If that happens twice, the pass moves on and the report counts the block as `unverified`, since it may still be damaged.
 
 The options are described at the top of scrubber.stet.
 

@@ -31,8 +31,9 @@ pub data Report {
 Report is Shown {
   fn text(self) -> Text {
     pass = @latest_pass
+    doubts = if pass.unverified > 0 { ", {pass.unverified} unverified" } else { "" }
     "{@covered_blocks} of {@blocks} blocks covered in {pass.reads} reads: "
-      + "{pass.mended} mended, {pass.unmended} unmended, {pass.lost} lost"
+      + "{pass.mended} mended, {pass.unmended} unmended, {pass.lost} lost{doubts}"
   }
 }
 
@@ -49,6 +50,11 @@ internal fn Report.count_read(edit self, verdict: Verdict?) {
 internal fn Report.count_finding(edit self, finding: Finding) {
   @latest_pass.count_finding(finding)
   @all_passes.count_finding(finding)
+}
+
+internal fn Report.count_unverified(edit self) {
+  @latest_pass.unverified += 1
+  @all_passes.unverified += 1
 }
 
 fn Tally.count_read(edit self, verdict: Verdict?) {

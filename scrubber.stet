@@ -271,12 +271,15 @@ fn Scrubber.read_next(edit self, edit findings: List<Finding>) {
   @report.count_read(outcome)
   verdict = outcome else return
   if verdict.found_damage { @is_segment_damaged = true }
+  if not verdict.is_overtaken { return }
 
   // A write doesn't heal a dead spot, or damage that came after it, so the block is checked again.
   // That's only done once, or a busy block could hold up the pass for good.
-  if verdict.is_overtaken and @offset > @rewound_from {
+  if @offset > @rewound_from {
     @rewound_from = @offset
     @offset -= 1
+  } else {
+    @report.count_unverified()
   }
 }
 

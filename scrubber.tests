@@ -123,7 +123,7 @@ test "a block that's written in every tick doesn't hold up the pass" {
   }
 
   expect scrubber.report.completed_passes == 1
-  expect scrubber.report.latest_pass == Tally { reads: 4, checked: 2, overtaken: 2 }
+  expect scrubber.report.latest_pass == Tally { reads: 4, checked: 2, overtaken: 2, unverified: 1 }
 }
 
 test "the report says so if writes kept a block from being verified" {
