@@ -62,6 +62,18 @@ pub fn Checker.read_next(edit self, edit findings: List<Finding>) -> Verdict? {
       }
   }
 
+  // A check either reports every bad copy that it read, or says that it was overtaken. It only says
+  // that on the mirror's word.
+  claim if old @check is some(check) and result is some(verdict) {
+    if verdict.is_overtaken {
+      is_outdated(check.stamp)
+    } else {
+      every disk: Size {
+        if (old self).has_met_damage(disk, check.stamp) { is_reported(disk, check.stamp, findings) }
+      }
+    }
+  }
+
   claim @has_dropped_nothing_since(old self, findings)
   claim @suspects_only_damage_since(old self)
   claim every finding in findings { (old findings).has(finding) or (old self).is_true(finding) }
@@ -98,7 +110,11 @@ fn read_passes(disk: Size, stamp: Stamp, edit buffer: [u8]) -> Bool {
 }
 
 fn Checker.settle(self, stamp: Stamp, edit findings: List<Finding>) -> Verdict {
-  claim every disk in @bad_disks { is_answered(disk, stamp, findings) }
+  claim if result.is_overtaken {
+    is_outdated(stamp)
+  } else {
+    every disk in @bad_disks { is_reported(disk, stamp, findings) }
+  }
 
   block = stamp.block
 
@@ -110,7 +126,7 @@ fn Checker.settle(self, stamp: Stamp, edit findings: List<Finding>) -> Verdict {
   }
 
   for at, disk in @bad_disks {
-    invariant every done in @bad_disks[..at] { is_answered(done, stamp, findings) }
+    invariant every done in @bad_disks[..at] { is_reported(done, stamp, findings) }
 
     match Mirror.mend(disk, stamp, @good) {
       :done => findings.push(:mended(Spot { disk, block }))
@@ -144,12 +160,13 @@ spec fn is_outdated(stamp: Stamp) -> Bool {
     }
 }
 
-internal spec fn is_answered(disk: Size, stamp: Stamp, findings: [Finding]) -> Bool {
+spec fn is_reported(disk: Size, stamp: Stamp, findings: [Finding]) -> Bool {
   spot = Spot { disk, block: stamp.block }
-  findings.has(:mended(spot))
-    or findings.has(:unmended(spot))
-    or findings.has(:lost(stamp.block))
-    or is_outdated(stamp)
+  findings.has(:mended(spot)) or findings.has(:unmended(spot)) or findings.has(:lost(stamp.block))
+}
+
+internal spec fn is_answered(disk: Size, stamp: Stamp, findings: [Finding]) -> Bool {
+  is_reported(disk, stamp, findings) or is_outdated(stamp)
 }
 
 internal spec fn Checker.has_dropped_nothing_since(
