@@ -89,6 +89,19 @@ test "the report gives the coverage so far" {
   }
 }
 
+test "each of thousands of segments is counted once, though searches go back over them" {
+  var disks = full_mirror(4099)
+  for block in [1001, 1990, 2500, 4098] { disks.damage(0, block, :dead) }
+  var scrubber = Scrubber(disks.shape, Options { segment_blocks: 2, region_segments: 16 })
+  blocks = List.filled_by(4099, block => block)
+  while scrubber.report.completed_passes < 2 {
+    with Mirror = edit disks { _ = scrubber.tick() }
+    expect scrubber.report.covered_blocks == blocks.count(block => scrubber.has_covered(block))
+  }
+
+  expect scrubber.report.covered_blocks == 4099 and scrubber.report.latest_pass.checked > 4099
+}
+
 test "the report counts repairs and losses, for the latest pass and for all of them" {
   var disks = full_mirror(4), scrubber = Scrubber(disks.shape)
   disks.damage(0, 0, :flipped(31))
