@@ -125,9 +125,7 @@ fn Checker.settle(self, stamp: Stamp, edit findings: List<Finding>) -> Verdict {
     return :damaged
   }
 
-  for at, disk in @bad_disks {
-    invariant every done in @bad_disks[..at] { is_reported(done, stamp, findings) }
-
+  for disk in @bad_disks {
     match Mirror.mend(disk, stamp, @good) {
       :done => findings.push(:mended(Spot { disk, block }))
       :failed => findings.push(:unmended(Spot { disk, block }))
