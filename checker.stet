@@ -4,9 +4,10 @@ import crc
 import ./mirror { Mirror, Positive, Shape, Stamp, checksum }
 
 pub type Finding =
-  | mended(Spot)    // A bad copy was overwritten from a good one.
-  | unmended(Spot)  // A good copy exists, but this bad one couldn't be written.
-  | lost(Size)      // No copy of this block is good, so all were left as they are.
+  | mended(Spot)      // A bad copy was overwritten from a good one.
+  | unmended(Spot)    // A good copy exists, but this bad one couldn't be written.
+  | lost(Size)        // No copy of this block is good, so all were left as they are.
+  | unverified(Size)  // Two checks in a row of this block were overtaken. It may or may not be bad.
 
 pub data Spot { disk: Size, block: Size }
 
@@ -200,6 +201,7 @@ internal spec fn Checker.is_true(self, finding: Finding) -> Bool {
     :lost(block) => any Mirror.first_allocated(_, _) returned some(stamp) {
       stamp.block == block and every disk in 0..@disks { @has_met_damage(disk, stamp) }
     }
+    :unverified(block) => any stamp: Stamp { stamp.block == block and is_outdated(stamp) }
   }
 }
 

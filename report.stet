@@ -52,11 +52,6 @@ internal fn Report.count_finding(edit self, finding: Finding) {
   @all_passes.count_finding(finding)
 }
 
-internal fn Report.count_unverified(edit self) {
-  @latest_pass.unverified += 1
-  @all_passes.unverified += 1
-}
-
 fn Tally.count_read(edit self, verdict: Verdict?) {
   @reads += 1
   if verdict is not none { @checked += 1 }
@@ -68,5 +63,6 @@ fn Tally.count_finding(edit self, finding: Finding) {
     :mended(_) => @mended += 1
     :unmended(_) => @unmended += 1
     :lost(_) => @lost += 1
+    :unverified(_) => @unverified += 1
   }
 }

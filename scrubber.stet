@@ -32,7 +32,7 @@ pub data Options {
 
 pub data Tick {
   reads: Size = 0,
-  findings: List<Finding> = [],
+  findings: List<Finding> = [],  // In the order in which they happened.
 
   // Whether this tick completed a pass. If so, the next tick that may read starts another.
   completed_pass: Bool = false,
@@ -136,6 +136,12 @@ pub fn Scrubber.tick(edit self, foreground: Size = 0) -> Tick uses mirror.Mirror
   claim @checker.has_dropped_nothing_since(old @checker, result.findings)
   claim @checker.suspects_only_damage_since(old @checker)
   claim every finding in result.findings { (old @checker).is_true(finding) }
+
+  // The report counts just the blocks that were named as unverified.
+  spec named = count_unverified(result.findings)
+  claim @report.all_passes.unverified == old @report.all_passes.unverified + named
+  claim @report.latest_pass.unverified
+    == named + if Scrubber.start_pass called { 0 } else { old @report.latest_pass.unverified }
 
   // It only stops short of its budget at the end of a pass, or when it has used up its skips.
   claim Scrubber.step.calls.size <= result.reads + old @options.skip_budget
@@ -260,11 +266,12 @@ fn Scrubber.read_next(edit self, edit findings: List<Finding>) {
       or Checker.read_next returned some(:damaged)
       or Checker.read_next returned some(:overtaken_in_mending))
 
-  // After an overtaken check, the block is either the next to be checked or counted as unverified.
+  // After an overtaken check, the block is either the next to be checked or named as unverified.
   claim if old @checker.check is some(check) {
     spec is_given_up = (any Checker.read_next returned some(verdict) { verdict.is_overtaken })
       and @unchecked().start != check.stamp.block
-    @report.latest_pass.unverified == old @report.latest_pass.unverified + Int(is_given_up)
+    count_unverified(findings) == count_unverified(old findings) + Int(is_given_up)
+      and if is_given_up { findings.last() == :unverified(check.stamp.block) }
   }
 
   outcome = @checker.read_next(edit findings)
@@ -279,7 +286,7 @@ fn Scrubber.read_next(edit self, edit findings: List<Finding>) {
     @rewound_from = @offset
     @offset -= 1
   } else {
-    @report.count_unverified()
+    findings.push(:unverified(@unchecked().start - 1))
   }
 }
 
@@ -338,6 +345,10 @@ internal spec fn is_accounted_for(disk: Size, block: Size) -> Bool {
     or any Mirror.first_allocated(start, end) returned found {
       start <= block < if found is some(stamp) { stamp.block } else { end }
     }
+}
+
+spec fn count_unverified(findings: [Finding]) -> Int {
+  findings.count(finding => finding is :unverified(_))
 }
 
 // What the pass has left to do, from coarse to fine. A part may only grow if one before it shrinks.

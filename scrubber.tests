@@ -151,6 +151,64 @@ test "the report says so if writes kept a block from being verified" {
     == "1 of 1 blocks covered in 4 reads: 0 mended, 0 unmended, 0 lost, 1 unverified"
 }
 
+// Writes bytes that no block has held before to each of these, and then makes the numbered tick.
+fn Scrubber.tick_after_writes(
+  edit self,
+  edit disks: SimulatedMirror,
+  blocks: [Size],
+  number: Int,
+) -> Tick {
+  for block in blocks { disks.write(block, "w{number.zero_pad(3)}") }
+  with Mirror = edit disks { @tick() }
+}
+
+// Returns a pair of disks on which only block 5 of 8 is allocated, and is dead on both.
+fn mirror_with_dead_block() -> SimulatedMirror {
+  var disks = SimulatedMirror(Shape { disks: 2, blocks: 8, block_size: 4 })
+  disks.write(5, "data")
+  for disk in 0..2 { disks.damage(disk, 5, :dead) }
+  disks
+}
+
+test "a dead block that's written before every tick is named as unverified by each pass" {
+  var disks = mirror_with_dead_block(), scrubber = Scrubber(disks.shape, Options { read_budget: 1 })
+  for number in 1..=9 {
+    tick = scrubber.tick_after_writes(edit disks, [5], number)
+    expected: List<Finding> = if number is 4 | 9 { [:unverified(5)] } else { [] }
+    expect tick.findings == expected and tick.completed_pass == (number == 5)
+  }
+
+  expect scrubber.report.latest_pass.unverified == 1 and scrubber.report.all_passes.unverified == 2
+}
+
+test "an unverified block is found to be lost once its writes are held off" {
+  var disks = mirror_with_dead_block(), scrubber = Scrubber(disks.shape, Options { read_budget: 1 })
+  for number in 1..=4 { _ = scrubber.tick_after_writes(edit disks, [5], number) }
+  with Mirror = edit disks {
+    expect scrubber.tick() == Tick { completed_pass: true }
+    expect scrubber.tick() == Tick { reads: 1 }
+    expect scrubber.tick() == Tick { reads: 1, findings: [:lost(5)] }
+    expect scrubber.tick() == Tick { completed_pass: true }
+  }
+
+  expect scrubber.report.latest_pass.unverified == 0 and scrubber.report.all_passes.unverified == 1
+}
+
+test "an unverified block takes its place among a tick's findings" {
+  var disks = full_mirror(2), scrubber = Scrubber(disks.shape)
+  disks.damage(1, 1, :unreadable)
+  for (foreground, text) in [(255, "1st!"), (254, "2nd!")] {
+    with Mirror = edit disks { expect scrubber.tick(foreground).findings.is_empty() }
+    disks.write(0, text)
+  }
+
+  expect (with Mirror = edit disks { scrubber.tick() }) == Tick {
+    reads: 3,
+    findings: [:unverified(0), :mended(Spot { disk: 1, block: 1 })],
+    completed_pass: true,
+  }
+}
+
 test "a dead spot in a block that was overtaken is reported by that pass, and the next" {
   var disks = full_mirror(1), scrubber = Scrubber(disks.shape, Options { read_budget: 1 })
   disks.damage(0, 0, :dead)
@@ -269,6 +327,17 @@ test "a block that's overtaken isn't searched around" {
     }
 
     expect scrubber.report.latest_pass.overtaken == Int(reads > write_at)
+  })
+
+  expect order == patrol_order
+}
+
+test "an unverified block isn't searched around" {
+  var disks = full_mirror(16)
+  if each(false, true) { disks.damage(0, 8, :dead) }
+  order = visits(edit disks, (reads, edit scrubber, edit others) => {
+    if reads is 5 | 7 { others.write(8, "new{reads}") }
+    expect scrubber.report.latest_pass.unverified == Int(reads > 7)
   })
 
   expect order == patrol_order

@@ -28,6 +28,7 @@ fn mark(finding: Finding) -> (Int, Char) {
     :mended(spot) => (spot.block / options.segment_blocks, 'm')
     :unmended(spot) => (spot.block / options.segment_blocks, '!')
     :lost(block) => (block / options.segment_blocks, 'X')
+    :unverified(block) => (block / options.segment_blocks, '?')
   }
 }
 
@@ -36,8 +37,9 @@ fn map(patrol: Scrubber, findings: [Finding]) -> Text {
     if patrol.has_covered(segment * options.segment_blocks) { Char('=') } else { Char('.') }
   })
 
-  // A repair doesn't hide worse news.
+  // A repair doesn't hide a doubt, and neither hides worse news.
   for (segment, sign) in findings.map(mark) {
+    if sign is 'm' and cells[segment] is '?' { continue }
     if cells[segment] is not '!' | 'X' { cells[segment] = sign }
   }
 
@@ -47,7 +49,7 @@ fn map(patrol: Scrubber, findings: [Finding]) -> Text {
 fn main() {
   var disks = scratched_disks(), patrol = Scrubber(shape, options)
   var findings = List<Finding>(), ticks = 0
-  Console.print("load reads  . not yet   = covered   m mended   ! unmended   X lost")
+  Console.print("load reads  . not yet   = covered   m mended   ? unverified   ! unmended   X lost")
   while patrol.report.completed_passes == 0 {
     writes = load[ticks % load.size]
     for block in 0..writes {

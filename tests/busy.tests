@@ -2,7 +2,7 @@
 // between two calls that the scrubber makes for the same block.
 import random
 import scrubber { Finding, Options, Scrubber, Spot, Tally }
-import scrubber/mirror { Mirror, Shape, Stamp }
+import scrubber/mirror { Mirror, Shape, Stamp, checksum }
 import scrubber/simulator { SimulatedMirror }
 
 // What the test knows about a block.
@@ -35,7 +35,25 @@ type BusyMirror {
   last_block: Size = 0,
   is_mid_block: Bool = false,  // Whether that block has copies left to read.
   due: List<Finding> = [],     // What this tick has to report.
-  tally: Tally = Tally {},     // What the report has to count, apart from what's overtaken.
+  tally: Tally = Tally {},     // What the report has to count.
+
+  // The stamp of the check that's under way, and whether a copy has failed to match it.
+  stamp: Stamp? = none,
+  has_mismatch: Bool = false,
+
+  owed_second_check: Size? = none,  // The block whose first check was just overtaken.
+  is_second_check: Bool = false,
+}
+
+// A block gets two checks in a row, and is unverified if both are overtaken.
+fn BusyMirror.note_overtaken(edit self) {
+  @tally.overtaken += 1
+  if @is_second_check {
+    @due.push(:unverified(@last_block))
+    @tally.unverified += 1
+  } else {
+    @owed_second_check = @last_block
+  }
 }
 
 fn BusyMirror.write(edit self, block: Size) {
@@ -83,6 +101,18 @@ BusyMirror is Mirror {
 
     found = with Mirror = edit @disks { Mirror.first_allocated(start, end) }
     if found is some(stamp) { @truths[stamp.block].is_overtaken = false }
+
+    // After a mismatch, the scrubber is asking about its stamp. Otherwise it's starting a check.
+    if @has_mismatch {
+      @has_mismatch = false
+      if @disks.stamp(@last_block) != @stamp { @note_overtaken() }
+    } else {
+      owed = @owed_second_check.take()
+      @is_second_check = owed is some(block) and @truths[block].written is not none
+      if @is_second_check { expect found?.block == owed }
+      @stamp = found
+    }
+
     found
   }
 
@@ -94,6 +124,7 @@ BusyMirror is Mirror {
     @is_mid_block = disk + 1 < @disks.shape.disks
     if not @is_mid_block { @tally.checked += 1 }
     answer = with Mirror = edit @disks { Mirror.read(disk, block, edit buffer) }
+    if answer is :failed or @stamp?.checksum != checksum(buffer) { @has_mismatch = true }
     edit truth = @truths[block]
     truth.disks_read.add(disk)
     is_bad = truth.written is some(written) and (answer is :failed or buffer != written[..])
@@ -105,7 +136,10 @@ BusyMirror is Mirror {
   fn mend(edit self, disk: Size, stamp: Stamp, bytes: [u8]) -> Mirror.mend {
     @interfere()
     answer = with Mirror = edit @disks { Mirror.mend(disk, stamp, bytes) }
-    if answer is :stale { return answer }
+    if answer is :stale {
+      @note_overtaken()
+      return answer
+    }
 
     // Rules 1 and 2. Nor is a good copy put at risk by a write that it doesn't need.
     expect @truths[stamp.block].written == copy bytes
@@ -138,10 +172,10 @@ fn checked_tick(edit patrol: Scrubber, edit busy: BusyMirror) -> Bool {
   expect busy.reads == tick.reads
   expect busy.reads <= if patrol.is_paused { 0 } else { max(budget - foreground, 0) }
 
-  // Rule 5. The tick reports just what happened, and leaves no damage that it read unanswered,
-  // except in a block that it's still reading.
+  // Rules 5 and 8. The tick reports just what happened, and leaves no damage that it read
+  // unanswered, except in a block that it's still reading.
   expect tick.findings == busy.due
-  expect (Tally { ..patrol.report.all_passes, overtaken: 0, unverified: 0 }) == busy.tally
+  expect patrol.report.all_passes == busy.tally
   for block, truth in busy.truths {
     expect truth.seen_bad.is_empty() or (block == busy.last_block and busy.is_mid_block)
   }
