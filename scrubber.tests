@@ -128,6 +128,14 @@ test "a report's text gives each count of the latest pass in its place" {
   expect "{report}" == "7 of 9 blocks covered in 12 reads: 3 mended, 2 unmended, 1 lost"
 }
 
+test "a report's text gives the true counts, however large" (counts: [u32; 5]) {
+  [reads, mended, unmended, lost, unverified] = counts
+  report = Report { blocks: 9, latest_pass: Tally { reads, mended, unmended, lost, unverified } }
+  numbers = "{report}".words().filter_map(word => word.to_int())
+  expected: List<Int> = [0, 9, reads, mended, unmended, lost, unverified]
+  expect numbers == expected.first_items(if unverified == 0 { 6 } else { 7 })
+}
+
 test "a block that's written in every tick doesn't hold up the pass" {
   var disks = full_mirror(1), scrubber = Scrubber(disks.shape, Options { read_budget: 1 })
   for text in ["1st!", "2nd!", "3rd!", "4th!"] {
@@ -192,6 +200,20 @@ test "an unverified block is found to be lost once its writes are held off" {
   }
 
   expect scrubber.report.latest_pass.unverified == 0 and scrubber.report.all_passes.unverified == 1
+}
+
+test "each busy block is named, and the report's text counts them all" {
+  var disks = full_mirror(2), scrubber = Scrubber(disks.shape, Options { read_budget: 1 })
+  for number in 1..=8 {
+    expect scrubber.tick_after_writes(edit disks, [0, 1], number) == match number {
+      4 => Tick { reads: 1, findings: [:unverified(0)] }
+      8 => Tick { reads: 1, findings: [:unverified(1)], completed_pass: true }
+      else => Tick { reads: 1 }
+    }
+  }
+
+  expect "{scrubber.report}"
+    == "2 of 2 blocks covered in 8 reads: 0 mended, 0 unmended, 0 lost, 2 unverified"
 }
 
 test "an unverified block takes its place among a tick's findings" {
