@@ -281,6 +281,32 @@ test "a dead spot is reported even if the mirror refuses its first mend as stale
   }
 }
 
+test "a check whose mend is refused as stale is counted as overtaken" {
+  var racing = WritesBeforeMend { disks: full_mirror(1) }, scrubber = Scrubber(racing.disks.shape)
+  racing.disks.damage(1, 0, :unreadable)
+  expect (with Mirror = edit racing { scrubber.tick() }) == Tick { reads: 4, completed_pass: true }
+  expected = Tally { reads: 4, checked: 2, overtaken: 1 }
+  expect scrubber.report.latest_pass == expected and scrubber.report.all_passes == expected
+}
+
+// A mirror on which a write to the block lands just before each mend.
+type WritesBeforeMend { disks: SimulatedMirror }
+
+WritesBeforeMend is Mirror {
+  fn first_allocated(edit self, start: Size, end: Size) -> Stamp? {
+    with Mirror = edit @disks { Mirror.first_allocated(start, end) }
+  }
+
+  fn read(edit self, disk: Size, block: Size, edit buffer: [u8]) -> Mirror.read {
+    with Mirror = edit @disks { Mirror.read(disk, block, edit buffer) }
+  }
+
+  fn mend(edit self, disk: Size, stamp: Stamp, bytes: [u8]) -> Mirror.mend {
+    @disks.write(stamp.block, "w{Int(stamp.generation).zero_pad(3)}")
+    with Mirror = edit @disks { Mirror.mend(disk, stamp, bytes) }
+  }
+}
+
 test "a scratch is mended soon after the patrol touches it" {
   var disks = full_mirror(1024)
   for block in 700..712 { disks.damage(1, block, :unreadable) }
