@@ -257,6 +257,35 @@ test "a block that's written and then damaged during a pause is mended by that p
   expect disks.peek(1, 0) == disks.peek(0, 0)
 }
 
+test "one write doesn't hide a dead spot that's far into a segment" {
+  var disks = full_mirror(256), scrubber = Scrubber(disks.shape)
+  disks.damage(1, 200, :dead)
+  with Mirror = edit disks {
+    expect scrubber.tick() == Tick { reads: 256 }
+    expect scrubber.tick(foreground: 111) == Tick { reads: 145 }
+  }
+
+  disks.write(200, "new!")
+  expect (with Mirror = edit disks { scrubber.tick() }) == Tick {
+    reads: 113,
+    findings: [:unmended(Spot { disk: 1, block: 200 })],
+    completed_pass: true,
+  }
+
+  expect scrubber.report.latest_pass
+    == Tally { reads: 514, checked: 257, overtaken: 1, unmended: 1 }
+}
+
+test "every block of every segment gets a second check, and no third" {
+  var racing = WritesBeforeMend { disks: full_mirror(600) }
+  for block in 0..600 { racing.disks.damage(1, block, :dead) }
+  var scrubber = Scrubber(racing.disks.shape)
+  findings = with Mirror = edit racing { scrubber.finish_pass() }
+  expect findings == List.filled_by(600, block => Finding.unverified(block))
+  expect scrubber.report.latest_pass
+    == Tally { reads: 2400, checked: 1200, overtaken: 1200, unverified: 600 }
+}
+
 test "each pass reports a lost block that's written between every two ticks" {
   var disks = SimulatedMirror(Shape { disks: 3, blocks: 200, block_size: 4 })
   for block in 0..200 { disks.write(block, "data") }
@@ -302,7 +331,7 @@ WritesBeforeMend is Mirror {
   }
 
   fn mend(edit self, disk: Size, stamp: Stamp, bytes: [u8]) -> Mirror.mend {
-    @disks.write(stamp.block, "w{Int(stamp.generation).zero_pad(3)}")
+    @disks.write(stamp.block, Int(stamp.generation).zero_pad(4))
     with Mirror = edit @disks { Mirror.mend(disk, stamp, bytes) }
   }
 }
