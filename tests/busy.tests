@@ -21,7 +21,11 @@ data Truth {
   // reported nor healed since.
   hidden: Set<Int> = Set(),
 
-  changes: Int = 0,  // How often it has been written or freed in this pass.
+  // The disks whose copy didn't pass its latest check, even if a write has healed it since.
+  failed_last: Set<Int> = Set(),
+
+  is_named: Bool = false,  // Whether one of this pass's findings names it.
+  changes: Int = 0,        // How often it has been written or freed in this pass.
 }
 
 fn Truth.is_covered(self, shape: Shape) -> Bool { not @is_owed or @disks_read.size == shape.disks }
@@ -124,8 +128,15 @@ BusyMirror is Mirror {
     @is_mid_block = disk + 1 < @disks.shape.disks
     if not @is_mid_block { @tally.checked += 1 }
     answer = with Mirror = edit @disks { Mirror.read(disk, block, edit buffer) }
-    if answer is :failed or @stamp?.checksum != checksum(buffer) { @has_mismatch = true }
+    passes = answer is :done and @stamp?.checksum == checksum(buffer)
+    if not passes { @has_mismatch = true }
     edit truth = @truths[block]
+    if passes {
+      truth.failed_last.swap_remove(disk)
+    } else if truth.written is not none {
+      truth.failed_last.add(disk)
+    }
+
     truth.disks_read.add(disk)
     is_bad = truth.written is some(written) and (answer is :failed or buffer != written[..])
     if is_bad and not truth.is_overtaken { truth.seen_bad.add(disk) }
@@ -180,6 +191,15 @@ fn checked_tick(edit patrol: Scrubber, edit busy: BusyMirror) -> Bool {
     expect truth.seen_bad.is_empty() or (block == busy.last_block and busy.is_mid_block)
   }
 
+  for finding in tick.findings {
+    block = match finding {
+      :mended(spot) | :unmended(spot) => spot.block
+      :lost(named) | :unverified(named) => named
+    }
+
+    busy.truths[block].is_named = true
+  }
+
   // A block is only called covered once it has been read, and the report counts just those blocks.
   covered =
     List.filled_by(busy.truths.size, block => block).filter(block => patrol.has_covered(block))
@@ -230,7 +250,10 @@ test "the rules hold whatever the mirror's other users do" (seed: u64) {
     // Rule 5. One write can't hide damage from a pass, whenever it comes.
     expect busy.truths.all(truth => truth.hidden.is_empty() or truth.changes > 1)
 
-    // If more writes do, the report says so. And it takes two to leave a block unverified.
+    // Rule 7. If more writes do, a finding names the block.
+    expect busy.truths.all(truth => truth.failed_last.is_empty() or truth.is_named)
+
+    // The report counts it too. And it takes two writes to leave a block unverified.
     expect busy.truths.count(truth => not truth.hidden.is_empty()) <= pass.unverified
     expect pass.unverified <= busy.truths.sum(truth => truth.changes / 2)
     expect patrol.report.all_passes.unverified == unverified_before + pass.unverified
