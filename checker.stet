@@ -33,6 +33,10 @@ pub type Checker {
   good: List<u8>,
   has_good: Bool = false,
   spare: List<u8>,
+
+  // Each check that has ended, oldest first, as its block if it was overtaken and otherwise none.
+  // Only proofs have this, so it takes no memory.
+  endings: ProofOnly<List<Size?>> = proof_only([]),
 }
   claim if @check is some(check) and @has_good { crc.crc32c(0, @good) == check.stamp.checksum }
   claim if @check is some(check) { check.next_disk < @disks }
@@ -75,6 +79,13 @@ pub fn Checker.read_next(edit self, edit findings: List<Finding>) -> Verdict? {
     }
   }
 
+  claim if old @check is some(check) and result is some(verdict) {
+    @endings == old @endings + [ending(check.stamp, verdict)]
+  } else {
+    @endings == old @endings
+  }
+
+  claim every finding in findings { (old findings).has(finding) or finding is not :unverified(_) }
   claim @has_dropped_nothing_since(old self, findings)
   claim @suspects_only_damage_since(old self)
   claim every finding in findings { (old findings).has(finding) or (old self).is_true(finding) }
@@ -98,7 +109,9 @@ pub fn Checker.read_next(edit self, edit findings: List<Finding>) -> Verdict? {
   }
 
   @check = none
-  if @bad_disks.is_empty() { :healthy } else { @settle(stamp, edit findings) }
+  verdict = if @bad_disks.is_empty() { Verdict.healthy } else { @settle(stamp, edit findings) }
+  @endings = proof_only(@endings + [ending(stamp, verdict)])
+  verdict
 }
 
 fn read_passes(disk: Size, stamp: Stamp, edit buffer: [u8]) -> Bool {
@@ -116,6 +129,8 @@ fn Checker.settle(self, stamp: Stamp, edit findings: List<Finding>) -> Verdict {
   } else {
     every disk in @bad_disks { is_reported(disk, stamp, findings) }
   }
+
+  claim every finding in findings { (old findings).has(finding) or finding is not :unverified(_) }
 
   block = stamp.block
 
@@ -202,6 +217,31 @@ internal spec fn Checker.is_true(self, finding: Finding) -> Bool {
       stamp.block == block and every disk in 0..@disks { @has_met_damage(disk, stamp) }
     }
     :unverified(block) => any stamp: Stamp { stamp.block == block and is_outdated(stamp) }
+  }
+}
+
+spec fn ending(stamp: Stamp, verdict: Verdict) -> Size? {
+  if verdict.is_overtaken { stamp.block } else { none }
+}
+
+// Whether the last check to end was of this block, and was overtaken.
+internal spec fn Checker.was_just_overtaken(self, block: Size) -> Bool {
+  @endings.size > 0 and @endings[@endings.size - 1] == block
+}
+
+internal spec fn Checker.follows(self, earlier: Checker) -> Bool {
+  earlier.endings.is_prefix_of(@endings)
+}
+
+// Whether a finding that calls a block unverified has two overtaken checks of it to show, one
+// straight after the other. The second has to have ended since the earlier state.
+internal spec fn Checker.has_tried_twice(self, earlier: Checker, finding: Finding) -> Bool {
+  if finding is :unverified(block) {
+    any second in max(earlier.endings.size, 1)..@endings.size {
+      @endings[second - 1] == block and @endings[second] == block
+    }
+  } else {
+    true
   }
 }
 

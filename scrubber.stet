@@ -55,12 +55,24 @@ pub type Scrubber {
 }
   claim @checker.disks == @shape.disks
   claim @route.segments == @shape.blocks.ceil_div(@options.segment_blocks)
-  claim if @route.is_finished() { @offset == 0 }
+  claim @offset <= @options.segment_blocks
+  claim if @route.is_finished() { @offset == 0 and @rewound_from == 0 }
   claim if @route.current() is some(segment) {
     segment * @options.segment_blocks + @offset <= @shape.blocks
   }
   claim if @checker.check is some(check) {
     @offset > 0 and check.stamp.block == @unchecked().start - 1
+  }
+
+  // It only goes back by one block, and only to the block whose check was just overtaken.
+  claim if @checker.check is some(check) {
+    @offset > @rewound_from
+      or (@offset == @rewound_from and @checker.was_just_overtaken(check.stamp.block))
+  } else {
+    @offset >= @rewound_from
+      or (@offset + 1 == @rewound_from
+        and not @unchecked().is_empty()
+        and @checker.was_just_overtaken(@unchecked().start))
   }
 
   // The budget that a tick's claims speak of is always the one that the caller chose.
@@ -137,11 +149,16 @@ pub fn Scrubber.tick(edit self, foreground: Size = 0) -> Tick uses mirror.Mirror
   claim @checker.suspects_only_damage_since(old @checker)
   claim every finding in result.findings { (old @checker).is_true(finding) }
 
+  // A block is only called unverified if two checks of it in a row were overtaken.
+  claim every finding in result.findings { @checker.has_tried_twice(old @checker, finding) }
+
   // The report counts just the blocks that were named as unverified.
   spec named = count_unverified(result.findings)
+  spec starts_pass =
+    (old @route).is_finished() and not old @is_paused and foreground < old @options.read_budget
   claim @report.all_passes.unverified == old @report.all_passes.unverified + named
   claim @report.latest_pass.unverified
-    == named + if Scrubber.start_pass called { 0 } else { old @report.latest_pass.unverified }
+    == named + if starts_pass { 0 } else { old @report.latest_pass.unverified }
 
   // It only stops short of its budget at the end of a pass, or when it has used up its skips.
   claim Scrubber.step.calls.size <= result.reads + old @options.skip_budget
@@ -174,6 +191,8 @@ pub fn Scrubber.tick(edit self, foreground: Size = 0) -> Tick uses mirror.Mirror
       or @is_further_than(old self)
     invariant Scrubber.step.calls.size == tick.reads + skips
     invariant every finding in tick.findings { (old @checker).is_true(finding) }
+    invariant @checker.follows(old @checker)
+    invariant every finding in tick.findings { @checker.has_tried_twice(old @checker, finding) }
 
     if @step(edit tick.findings) { tick.reads += 1 } else { skips += 1 }
   }
@@ -208,6 +227,11 @@ fn Scrubber.step(edit self, edit findings: List<Finding>) -> Bool {
   claim @checker.suspects_only_damage_since(old @checker)
   claim every finding in findings {
     (old findings).has(finding) or (old @checker).is_true(finding)
+  }
+
+  claim @checker.follows(old @checker)
+  claim every finding in findings {
+    (old findings).has(finding) or @checker.has_tried_twice(old @checker, finding)
   }
 
   claim (old findings).is_prefix_of(findings)
@@ -272,6 +296,11 @@ fn Scrubber.read_next(edit self, edit findings: List<Finding>) {
       and @unchecked().start != check.stamp.block
     count_unverified(findings) == count_unverified(old findings) + Int(is_given_up)
       and if is_given_up { findings.last() == :unverified(check.stamp.block) }
+  }
+
+  claim @checker.follows(old @checker)
+  claim every finding in findings {
+    (old findings).has(finding) or @checker.has_tried_twice(old @checker, finding)
   }
 
   outcome = @checker.read_next(edit findings)
