@@ -220,6 +220,26 @@ internal spec fn Checker.is_true(self, finding: Finding) -> Bool {
   }
 }
 
+// Whether the check that's under way is of this block, and has yet to see this copy pass.
+internal spec fn Checker.doubts(self, disk: Size, block: Size) -> Bool {
+  @check is some(check)
+    and check.stamp.block == block
+    and (@bad_disks.has(disk) or check.next_disk <= disk)
+}
+
+internal spec fn is_named(block: Size, findings: [Finding]) -> Bool {
+  any finding in findings {
+    match finding {
+      :mended(spot) | :unmended(spot) => spot.block == block
+      :lost(named) | :unverified(named) => named == block
+    }
+  }
+}
+
+internal spec fn has_passed(disk: Size, block: Size) -> Bool {
+  any read_passes(read_disk, stamp, _) returned true { read_disk == disk and stamp.block == block }
+}
+
 spec fn ending(stamp: Stamp, verdict: Verdict) -> Size? {
   if verdict.is_overtaken { stamp.block } else { none }
 }

@@ -149,6 +149,12 @@ pub fn Scrubber.tick(edit self, foreground: Size = 0) -> Tick uses mirror.Mirror
   claim @checker.suspects_only_damage_since(old @checker)
   claim every finding in result.findings { (old @checker).is_true(finding) }
 
+  // A copy that fails stays in doubt until a finding names its block, it passes a later check or
+  // the mirror says that its block is free. Nothing is in doubt once a pass is complete.
+  claim @keeps_doubts_of(old self, result.findings)
+  claim @doubts_what_failed(result.findings)
+  claim if result.completed_pass { @doubts_nothing() }
+
   // A block is only called unverified if two checks of it in a row were overtaken.
   claim every finding in result.findings { @checker.has_tried_twice(old @checker, finding) }
 
@@ -191,6 +197,8 @@ pub fn Scrubber.tick(edit self, foreground: Size = 0) -> Tick uses mirror.Mirror
       or @is_further_than(old self)
     invariant Scrubber.step.calls.size == tick.reads + skips
     invariant every finding in tick.findings { (old @checker).is_true(finding) }
+    invariant @keeps_doubts_of(old self, tick.findings)
+    invariant @doubts_what_failed(tick.findings)
     invariant @checker.follows(old @checker)
     invariant every finding in tick.findings { @checker.has_tried_twice(old @checker, finding) }
 
@@ -234,6 +242,8 @@ fn Scrubber.step(edit self, edit findings: List<Finding>) -> Bool {
     (old findings).has(finding) or @checker.has_tried_twice(old @checker, finding)
   }
 
+  claim @keeps_doubts_of(old self, findings)
+  claim @doubts_what_failed(findings)
   claim (old findings).is_prefix_of(findings)
   claim @route.is_finished() or @is_further_than(old self)
   claim if @checker.check is some(check) { (old @checker).was_given(check.stamp) }
@@ -267,6 +277,7 @@ fn Scrubber.find_block(edit self) {
     @is_further_than(old self)
   }
 
+  claim @keeps_doubts_of(old self, [])
   claim @checker.suspects_nothing()
   claim if @checker.check is some(check) { (old @checker).was_given(check.stamp) }
 
@@ -302,6 +313,9 @@ fn Scrubber.read_next(edit self, edit findings: List<Finding>) {
   claim every finding in findings {
     (old findings).has(finding) or @checker.has_tried_twice(old @checker, finding)
   }
+
+  claim @keeps_doubts_of(old self, findings)
+  claim @doubts_what_failed(findings)
 
   outcome = @checker.read_next(edit findings)
   @report.count_read(outcome)
@@ -370,10 +384,41 @@ internal spec fn Scrubber.is_between_passes(self) -> Bool {
 
 // Whether a copy has been read, or the mirror has said that its block is free.
 internal spec fn is_accounted_for(disk: Size, block: Size) -> Bool {
-  Mirror.read(disk, block) called
-    or any Mirror.first_allocated(start, end) returned found {
-      start <= block < if found is some(stamp) { stamp.block } else { end }
+  Mirror.read(disk, block) called or is_called_free(block)
+}
+
+spec fn is_called_free(block: Size) -> Bool {
+  any Mirror.first_allocated(start, end) returned found {
+    start <= block < if found is some(stamp) { stamp.block } else { end }
+  }
+}
+
+// Whether a copy is in a check that it hasn't passed, or in a block that's due for its second.
+spec fn Scrubber.doubts(self, disk: Size, block: Size) -> Bool {
+  disk < @shape.disks
+    and (@checker.doubts(disk, block) or (@offset < @rewound_from and @unchecked().start == block))
+}
+
+internal spec fn Scrubber.doubts_nothing(self) -> Bool {
+  @checker.check is none and @offset >= @rewound_from
+}
+
+internal spec fn is_resolved(disk: Size, block: Size, findings: [Finding]) -> Bool {
+  checker.is_named(block, findings) or checker.has_passed(disk, block) or is_called_free(block)
+}
+
+spec fn Scrubber.keeps_doubts_of(self, earlier: Scrubber, findings: [Finding]) -> Bool {
+  every block: Size {
+    every disk: Size {
+      not earlier.doubts(disk, block) or @doubts(disk, block) or is_resolved(disk, block, findings)
     }
+  }
+}
+
+internal spec fn Scrubber.doubts_what_failed(self, findings: [Finding]) -> Bool {
+  after checker.read_passes(disk, stamp, _) returned false {
+    @doubts(disk, stamp.block) or is_resolved(disk, stamp.block, findings)
+  }
 }
 
 spec fn count_unverified(findings: [Finding]) -> Int {
