@@ -108,6 +108,9 @@ pub fn Checker.read_next(edit self, edit findings: List<Finding>) -> Verdict? {
     return none
   }
 
+  // This spares the proof in sharing.stet, which reads through this function, a long search.
+  prove if @has_good { crc.crc32c(0, @good) == stamp.checksum }
+
   @check = none
   verdict = if @bad_disks.is_empty() { Verdict.healthy } else { @settle(stamp, edit findings) }
   @endings = proof_only(@endings + [ending(stamp, verdict)])

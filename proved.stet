@@ -59,7 +59,7 @@ pub fn collect_findings(edit patrol: Scrubber, calls: [Call]) -> List<Finding>? 
 
   // If a copy failed, a finding names its block, unless after that read the copy passed a check or
   // the mirror said that the block was free.
-  claim if result is some(findings) {
+  claim if (old patrol).is_in_place() and result is some(findings) {
     after checker.read_passes(disk, stamp, _) returned false {
       scrubber.is_resolved(disk, stamp.block, findings)
     }
@@ -68,7 +68,10 @@ pub fn collect_findings(edit patrol: Scrubber, calls: [Call]) -> List<Finding>? 
   var findings = List<Finding>()
   for call in calls {
     invariant patrol.checker.has_dropped_nothing_since(old patrol.checker, findings)
-    invariant patrol.doubts_what_failed(findings)
+    invariant if (old patrol).is_in_place() {
+      patrol.is_in_place() and patrol.doubts_what_failed(findings)
+    }
+
     invariant patrol.checker.suspects_only_damage_since(old patrol.checker)
     invariant every finding in findings { (old patrol.checker).is_true(finding) }
     invariant if patrol.checker.check is some(check) { (old patrol.checker).was_given(check.stamp) }

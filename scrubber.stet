@@ -55,8 +55,7 @@ pub type Scrubber {
 }
   claim @checker.disks == @shape.disks
   claim @route.segments == @shape.blocks.ceil_div(@options.segment_blocks)
-  claim @offset <= @options.segment_blocks
-  claim if @route.is_finished() { @offset == 0 and @rewound_from == 0 }
+  claim if @route.is_finished() { @offset == 0 }
   claim if @route.current() is some(segment) {
     segment * @options.segment_blocks + @offset <= @shape.blocks
   }
@@ -64,15 +63,10 @@ pub type Scrubber {
     @offset > 0 and check.stamp.block == @unchecked().start - 1
   }
 
-  // It only goes back by one block, and only to the block whose check was just overtaken.
-  claim if @checker.check is some(check) {
-    @offset > @rewound_from
-      or (@offset == @rewound_from and @checker.was_just_overtaken(check.stamp.block))
-  } else {
-    @offset >= @rewound_from
-      or (@offset + 1 == @rewound_from
-        and not @unchecked().is_empty()
-        and @checker.was_just_overtaken(@unchecked().start))
+  // This isn't a plain claim, since the proof in sharing.stet would have to show it at every call
+  // that it reads through, and would run out of steps.
+  claim every pub method {
+    if (old self).is_in_place() { @is_in_place() }
   }
 
   // The budget that a tick's claims speak of is always the one that the caller chose.
@@ -81,7 +75,7 @@ pub type Scrubber {
 // Every tick has to be given the same mirror, which has this shape.
 pub fn Scrubber.new(shape: Shape, options: Options = Options {}) -> Scrubber {
   claim result.shape == shape and result.options == options
-  claim result.is_between_passes() and not result.is_paused
+  claim result.is_between_passes() and result.is_in_place() and not result.is_paused
 
   segments = shape.blocks.ceil_div(options.segment_blocks)
   Scrubber {
@@ -151,12 +145,13 @@ pub fn Scrubber.tick(edit self, foreground: Size = 0) -> Tick uses mirror.Mirror
 
   // A copy that fails stays in doubt until a finding names its block, it passes a later check or
   // the mirror says that its block is free. Nothing is in doubt once a pass is complete.
-  claim @keeps_doubts_of(old self, result.findings)
-  claim @doubts_what_failed(result.findings)
-  claim if result.completed_pass { @doubts_nothing() }
+  claim if (old self).is_in_place() { @has_followed_up_since(old self, result.findings) }
+  claim if (old self).is_in_place() and result.completed_pass { @doubts_nothing() }
 
   // A block is only called unverified if two checks of it in a row were overtaken.
-  claim every finding in result.findings { @checker.has_tried_twice(old @checker, finding) }
+  claim if (old self).is_in_place() {
+    every finding in result.findings { @checker.has_tried_twice(old @checker, finding) }
+  }
 
   // The report counts just the blocks that were named as unverified.
   spec named = count_unverified(result.findings)
@@ -197,10 +192,11 @@ pub fn Scrubber.tick(edit self, foreground: Size = 0) -> Tick uses mirror.Mirror
       or @is_further_than(old self)
     invariant Scrubber.step.calls.size == tick.reads + skips
     invariant every finding in tick.findings { (old @checker).is_true(finding) }
-    invariant @keeps_doubts_of(old self, tick.findings)
-    invariant @doubts_what_failed(tick.findings)
-    invariant @checker.follows(old @checker)
-    invariant every finding in tick.findings { @checker.has_tried_twice(old @checker, finding) }
+    invariant if (old self).is_in_place() {
+      @has_followed_up_since(old self, tick.findings)
+        and @checker.follows(old @checker)
+        and every finding in tick.findings { @checker.has_tried_twice(old @checker, finding) }
+    }
 
     if @step(edit tick.findings) { tick.reads += 1 } else { skips += 1 }
   }
@@ -237,13 +233,13 @@ fn Scrubber.step(edit self, edit findings: List<Finding>) -> Bool {
     (old findings).has(finding) or (old @checker).is_true(finding)
   }
 
-  claim @checker.follows(old @checker)
-  claim every finding in findings {
-    (old findings).has(finding) or @checker.has_tried_twice(old @checker, finding)
+  claim if (old self).is_in_place() { @has_followed_up_since(old self, findings) }
+  claim if (old self).is_in_place() {
+    @checker.follows(old @checker) and every finding in findings {
+      (old findings).has(finding) or @checker.has_tried_twice(old @checker, finding)
+    }
   }
 
-  claim @keeps_doubts_of(old self, findings)
-  claim @doubts_what_failed(findings)
   claim (old findings).is_prefix_of(findings)
   claim @route.is_finished() or @is_further_than(old self)
   claim if @checker.check is some(check) { (old @checker).was_given(check.stamp) }
@@ -277,7 +273,7 @@ fn Scrubber.find_block(edit self) {
     @is_further_than(old self)
   }
 
-  claim @keeps_doubts_of(old self, [])
+  claim if (old self).is_in_place() { @is_in_place() and @keeps_doubts_of(old self, []) }
   claim @checker.suspects_nothing()
   claim if @checker.check is some(check) { (old @checker).was_given(check.stamp) }
 
@@ -309,13 +305,12 @@ fn Scrubber.read_next(edit self, edit findings: List<Finding>) {
       and if is_given_up { findings.last() == :unverified(check.stamp.block) }
   }
 
-  claim @checker.follows(old @checker)
-  claim every finding in findings {
-    (old findings).has(finding) or @checker.has_tried_twice(old @checker, finding)
+  claim if (old self).is_in_place() { @has_followed_up_since(old self, findings) }
+  claim if (old self).is_in_place() {
+    @checker.follows(old @checker) and every finding in findings {
+      (old findings).has(finding) or @checker.has_tried_twice(old @checker, finding)
+    }
   }
-
-  claim @keeps_doubts_of(old self, findings)
-  claim @doubts_what_failed(findings)
 
   outcome = @checker.read_next(edit findings)
   @report.count_read(outcome)
@@ -337,6 +332,7 @@ fn Scrubber.finish_segment(edit self) {
   proved require @checker.check is none and @unchecked().is_empty()
   claim @has_skipped_nothing_since(old self)
   claim @route.is_finished() or @is_further_than(old self)
+  claim @is_in_place()
 
   // A search goes back over segments that were covered before, and those only count once.
   if @route.current() is some(segment) and not @route.has_covered(segment) {
@@ -391,6 +387,27 @@ spec fn is_called_free(block: Size) -> Bool {
   any Mirror.first_allocated(start, end) returned found {
     start <= block < if found is some(stamp) { stamp.block } else { end }
   }
+}
+
+// Whether the scrubber has gone back by one block at most, and only to the one whose check was just
+// overtaken. A new scrubber is in place, and stays so.
+internal spec fn Scrubber.is_in_place(self) -> Bool {
+  @offset <= @options.segment_blocks
+    and (@rewound_from == 0 or not @route.is_finished())
+    and if @checker.check is some(check) {
+      @offset > @rewound_from
+        or (@offset == @rewound_from and @checker.was_just_overtaken(check.stamp.block))
+    } else {
+      @offset >= @rewound_from
+        or (@offset + 1 == @rewound_from
+          and not @unchecked().is_empty()
+          and @checker.was_just_overtaken(@unchecked().start))
+    }
+}
+
+// Whether no doubt has been dropped, either an earlier one or one that a read has raised since.
+spec fn Scrubber.has_followed_up_since(self, earlier: Scrubber, findings: [Finding]) -> Bool {
+  @is_in_place() and @keeps_doubts_of(earlier, findings) and @doubts_what_failed(findings)
 }
 
 // Whether a copy is in a check that it hasn't passed, or in a block that's due for its second.

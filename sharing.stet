@@ -22,8 +22,9 @@ pub fn scrub_shared(edit patrol: Scrubber, edit shared: SharedMirror, calls: [Ca
   }
 
   // This is the scrubber's half of that, which keeps the proof quick.
-  claim before SharedMirror.mend(_, disk, stamp, bytes) {
-    checker.read_passes(disk, stamp, _) returned false and crc.crc32c(0, bytes) == stamp.checksum
+  claim before SharedMirror.mend(_, _, stamp, bytes) { crc.crc32c(0, bytes) == stamp.checksum }
+  claim before SharedMirror.mend(_, disk, stamp, _) {
+    checker.read_passes(disk, stamp, _) returned false
   }
 
   with Mirror = edit shared { _ = proved.collect_findings(edit patrol, calls) }
