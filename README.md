@@ -52,7 +52,8 @@ The options are described at the top of scrubber.stet.
 Provide the three operations of the port in mirror.stet, as simulator.stet does. Checksums are CRC-32C.
 - Each write has to give its block a new generation, and **your `mend` has to compare the stamp and write in one step**, as under the block's lock. That's what stops a repair from landing on a write that came a moment before it.
 - **Your `first_allocated` mustn't see half a write,** so it needs that lock too. If it gives a stamp while the copies hold another write's bytes, a healthy block can be called lost.
-- Run one scrubber on a mirror at a time. A block is called lost if each copy was bad when it was read, and a repair by someone else in between goes unnoticed.
+- **Nothing else may repair the mirror during a pass,** not even a second scrubber. A block is called lost if each copy was bad when it was read, and a repair in between goes unnoticed. So a block that has a good copy could be called lost.
+- **Any retrying is your `read`'s job.** A read that fails counts as damage even if another try would have worked, so that too can get a healthy block called lost.
 - The operations can't wait as a task does, so real disks need blocking calls. `io.read` and `io.save` don't compile in them.
 
 ## What's proved
@@ -62,7 +63,10 @@ With any mirror, whatever it answers:
 - **What's written.** A copy is only mended if it failed its check, and only with bytes that pass the block's checksum. The mend carries the stamp that the check began with, which the mirror has just confirmed.
 - **Coverage.** A completed pass has asked to read every copy of every block, apart from blocks that the mirror said were free during that pass, whatever ticks and pauses it took (proved.stet).
 - **Damage is answered.** Each copy that a completed pass couldn't read, or that failed its checksum, is in the pass's findings as mended, unmended or part of a lost block. The exception is a block that the mirror showed to have been written or freed during the pass.
-- **An overtaken check is followed up.** A check only leaves a bad copy unreported if it ends as overtaken. The scrubber then either goes back to that block or counts it as unverified.
+- **A bad copy's block is named, however busy it is.** If a completed pass read such a copy, one of its findings names that block, unless after that read the copy passed a check or the mirror said that the block was free (proved.stet).
+- **An overtaken check is followed up.** A check only leaves a bad copy unreported if it ends as overtaken, and only ends so if the mirror shows a write or a free. The scrubber then either goes back to that block or names it as unverified.
+- **It takes two.** A block is only called unverified if two checks of it in a row were overtaken.
+- **The count of unverified blocks** goes up in each tick by the number of those findings, for the latest pass and for all passes. A new pass starts its own count from 0.
 - **Findings are true.** A copy is only called mended or unmended if the mirror said so. A block is only called lost if every copy failed under one stamp, which the mirror confirmed after the last read.
 - **A pass ends.** Every tick that may read brings it nearer to its end, so it can't go on forever (proved.stet). This assumes that the mirror's operations return, and doesn't rule out a panic.
 
@@ -77,15 +81,15 @@ Of the two together (sharing.stet):
 ### Where the proofs stop
 - With your own mirror, it's up to you that `mend` refuses an old stamp, and that `first_allocated` passes over no allocated block and never sees half a write.
 - Coverage is in two claims: the scrubber only skips what the mirror calls free, and the simulator only calls free what is. The two together are only tested.
-- The follow-up to an overtaken check is proved for that one step. What it comes to over a pass is only tested: one write never hides damage, and the report counts each block whose damage more writes did hide.
+- The claims count overtaken checks, and not writes. That one write can't overtake two checks, and so never hides damage from a pass, is only tested. So is that a block gets no third check in a row.
 - A good copy is one that passes CRC-32C, so damage that leaves the checksum the same isn't noticed.
 - The simulator's claims are in terms of `peek` and `stamp`. What each kind of damage does to its copy is only tested.
 - The proofs take std and bitset as correct.
 
 ## What's only tested
-- The report's numbers and `has_covered`, and that nothing is reported twice, except by the second check of an overtaken block. tests/busy.tests checks these and the rules above after every tick, while writes, frees and damage come between any two of the scrubber's calls.
+- The report's other numbers, its text and `has_covered`, the order of a tick's findings, and that nothing is reported twice, except by the second check of an overtaken block, or as unverified by a search that comes back to it. tests/busy.tests checks all but the text, and the rules above, after every tick, while writes, frees and damage come between any two of the scrubber's calls.
 - That a pass leaves the same bytes as a plain scrub, and makes the same reads however it's paused or crowded out (tests/plain.tests).
-- The order of the patrol and the search, that damage starts a search and a mismatch that a write may explain doesn't, that a pass makes at most three visits to a segment, and the memory that it takes.
+- The order of the patrol and the search, that damage starts a search and a mismatch that a write may explain doesn't, even if it leaves its block unverified, that a pass makes at most three visits to a segment, and the memory that it takes.
 
 ## What's checked at run time
 Indexes, sums and the range of a mirror's answers are checked at run time where they aren't proved. A block or a disk that's outside the mirror's shape is a panic.

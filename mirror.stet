@@ -17,7 +17,8 @@ pub data Stamp { block: Size, checksum: u32, generation: u64 }
 pub fn checksum(bytes: [u8]) -> u32 { crc.crc32c(0, bytes) }
 
 // Foreground writes may come between any two calls. But `first_allocated` and `mend` must each see
-// a write either whole, with its stamp and all its copies, or not at all.
+// a write either whole, with its stamp and all its copies, or not at all. Nothing but the
+// scrubber may repair a copy during a pass.
 pub port Mirror {
   // Returns the stamp of the first allocated block in start..end. This doesn't count as a read, so
   // it should be answered from memory.
@@ -25,6 +26,7 @@ pub port Mirror {
     guarded claim if result is some(stamp) { start <= stamp.block < end }
 
   // Fills the buffer with one disk's copy of a block, which may have been freed since it was found.
+  // A failure counts as damage, so any retrying belongs here.
   read(disk: Size, block: Size, edit buffer: [u8]) -> done | failed
 
   // Overwrites one disk's copy of the stamp's block, and leaves its stamp alone. If that's no
