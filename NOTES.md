@@ -4,23 +4,26 @@
 None.
 
 ## Rules that must always hold
+They hold across restarts too. After a crash, the pass is the work up to its checkpoint and the work since the restore.
 1. My block is only ever overwritten with bytes that pass its checksum.
 2. A repair never undoes a newer write of mine.
-3. When a pass is reported complete, every copy of every block that stayed allocated from its start to its end was read, however often the pass was paused.
+3. When a pass is reported complete, every copy of every block that stayed allocated from its start to its end was read, however often the pass was paused or restarted.
 4. A tick never reads more than my traffic has left of its budget.
-5. Damage that the scrubber reads is mended if a good copy exists, and I'm told if it can't be, or which block writes kept from being verified. A healthy block is never called lost, so long as nothing else repairs the mirror during the pass and the mirror does any retrying of reads.
-6. Every pass ends if it's given reads, however bad the disks are.
+5. Damage that the scrubber reads is mended if a good copy exists, and I'm told if it can't be, or which block writes kept from being verified. A healthy block is never called lost, so long as nothing else repairs the mirror during the pass, except while the program is down, and the mirror does any retrying of reads.
+6. Every pass ends if it's given reads, however bad the disks are. Only restarts that always come before a check ends may hold it up.
 7. If a completed pass read a bad copy, one of its findings names that block, unless the copy passed a later check or the block was freed.
 8. A block is only called unverified if a write or a free overtook each of two checks in a row.
+9. A restored scrubber never counts a block as covered that the original hadn't covered.
+10. No bytes that I restore from cause a panic, then or in a later tick, or a pass that never ends.
 
 ## Other rules
 - A copy that can't be read counts as damaged, like one that fails its checksum, even if another try would have worked. Any retrying is the mirror's job.
-- Nothing else may repair the mirror during a pass.
+- Nothing else may repair the mirror during a pass, except while the program is down, between a checkpoint and its restore.
 - A lost block's copies are left as they are, for whoever tries to recover them.
 - Mends don't count against the read budget, and a mended copy isn't read back until the next pass.
 - Budget that a tick doesn't use isn't saved for later.
 - Foreground traffic may starve the scrubber, since the budget comes first.
-- A new scrubber starts a new pass, so a pass doesn't outlast a restart of the program.
+- A new scrubber starts a new pass. A pass only outlasts a restart of the program through a checkpoint.
 - A block that's allocated during a pass may wait for the next one. Until then, it may be called covered though it wasn't read.
 - A tick ends when it completes a pass. The caller decides when the next starts, by ticking again.
 - If a block is written or freed in the middle of its check, a mismatch isn't reported or searched around. The check is counted as overtaken, and the block is checked once more, straight away.
@@ -31,3 +34,9 @@ None.
 - Damage that an earlier pass met is searched around again.
 - A search reads again what the patrol had already passed nearby, since the damage may be newer than that.
 - Once a search has finished with a damaged region, the pass doesn't return to it. Later damage there waits for the next pass.
+- A checkpoint can be taken between any two ticks. It changes nothing, holds no block's contents, and takes at most 512 bytes plus two bits for each region. Neither it nor a restore touches the mirror.
+- A restored scrubber has the checkpoint's report, coverage, pause, place and search, and the read and skip budgets that I give now.
+- A check that had read only some copies starts over after a restart. Its reads stay counted, but it isn't a check and isn't overtaken, and what it saw starts no search. A second check is still the second.
+- A checkpoint may be restored many times. The report goes back to what it was, and the work since is done again. But a search isn't repeated if the damage that started it has been mended, so what it had found in segments that were already covered waits for the next pass.
+- A restore is refused for the first of these that applies: the bytes are damaged, they're of another mirror (its number, disks, blocks or block size), or they have another layout (the size of a segment or a region).
+- Bytes with a right checksum are refused as damaged too if no scrubber could go on from them, as with a place outside the mirror, or a count that's negative or has reached 2^62. Other forged bytes may misstate progress.
