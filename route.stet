@@ -14,7 +14,7 @@ pub type PowerOfTwo = Size where it >= 1 and it.is_power_of_two()
 // How many bits a segment's number takes.
 type Width = Int where 0 <= it <= 56
 
-type Search {
+pub data Search {
   // The segments start..end have been checked, and `next` is just before or just after them.
   start: Size,
   end: Size,
@@ -49,11 +49,47 @@ pub type Route {
           and @is_worth_searching(search.next, search.last_damaged)))
   }
 
+// How far a pass has got along its route, as a checkpoint holds it. The two sets are packed, 64
+// regions to a word.
+pub data Progress { steps: Size, search: Search?, searched: List<u64>, damaged: List<u64> }
+
 pub fn Route.new(segments: Size, region_segments: PowerOfTwo) -> Route {
   claim result.segments == segments and not result.is_finished()
   claim every segment in 0..segments { not result.has_covered(segment) }
 
   Route { segments, region_segments, width: u64(max(segments - 1, 0)).bit_width() }
+}
+
+pub fn Route.progress(self) -> Progress {
+  Progress {
+    steps: @steps,
+    search: @search,
+    searched: copy @searched.key(),
+    damaged: copy @damaged.key(),
+  }
+}
+
+// Returns none if no route could go on from there. The progress may have been forged.
+pub fn Route.restore(segments: Size, region_segments: PowerOfTwo, progress: Progress) -> Route? {
+  start = Route(segments, region_segments)
+  searched = BitSet.of_words(progress.searched)
+  damaged = BitSet.of_words(progress.damaged)
+  if progress.steps > 1 << start.width or not searched.has_all(damaged) { return none }
+  if searched.first_from(segments.ceil_div(region_segments)) is not none { return none }
+
+  route = Route { ..start, steps: progress.steps, searched, damaged }
+  if progress.search is some(search) and not route.can_go_on_with(search) { return none }
+  Route { ..route, search: progress.search }
+}
+
+fn Route.can_go_on_with(self, search: Search) -> Bool {
+  Search { start, end, next, first_damaged, last_damaged } = search
+  start <= first_damaged <= last_damaged < end <= @segments
+    and next < @segments
+    and (next == start - 1 or next == end)
+    and @is_worth_searching(start, first_damaged)
+    and @is_worth_searching(end - 1, last_damaged)
+    and @is_worth_searching(next, if next < start { first_damaged } else { last_damaged })
 }
 
 pub fn Route.restart(edit self) {

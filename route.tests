@@ -97,3 +97,46 @@ test "a million regions take two bits each" {
   expect route.searched.count() == 1 << 20
   expect 64 * (route.searched.key().size + route.damaged.key().size) == 2 << 20
 }
+
+test "a route that's restored at every step goes the same way, whatever the damage" {
+  segments = each(0..=8)
+  pattern = each(0..1 << segments)
+  region_segments = each(1, 2, 4)
+  var route = Route(segments, region_segments), restored = copy route
+  loop {
+    restored = Route.restore(segments, region_segments, restored.progress()) else panic("refused")
+    expect restored.current() == route.current() and restored.is_finished() == route.is_finished()
+    for segment in 0..segments {
+      expect restored.has_covered(segment) == route.has_covered(segment)
+    }
+
+    if route.is_finished() { break }
+    is_damaged = route.current() is some(segment) and ((pattern >> segment) & 1) == 1
+    route.advance(is_damaged)
+    restored.advance(is_damaged)
+  }
+}
+
+test "progress that no route could go on from is refused" {
+  // Region 0 of the eight had damage. Segments 7..11 have been searched since, around 8 and 9.
+  search = Search { start: 7, end: 11, next: 6, first_damaged: 8, last_damaged: 9 }
+  progress = Progress { steps: 2, search, searched: [0b11], damaged: [0b1] }
+  expect Route.restore(16, 2, progress) is not none
+
+  forged = each(
+    Progress { ..progress, steps: 17 },
+    Progress { ..progress, searched: [0b1_0000_0011] },
+    Progress { ..progress, searched: [0b10] },
+    Progress { ..progress, searched: [0b1001], damaged: [0b1001] },
+    Progress { ..progress, search: Search { ..search, next: 8 } },
+    Progress { ..progress, search: Search { ..search, start: 6, next: 5 } },
+    Progress { ..progress, search: Search { ..search, start: 5, next: 11 } },
+    Progress { ..progress, search: Search { ..search, end: 13 } },
+    Progress { ..progress, search: Search { ..search, first_damaged: 6 } },
+    Progress { ..progress, search: Search { ..search, last_damaged: 7 } },
+    Progress { ..progress, search: Search { ..search, end: 17, last_damaged: 15 } },
+    Progress { ..progress, search: Search { ..search, end: 16, last_damaged: 15, next: 16 } },
+  )
+
+  expect Route.restore(16, 2, forged) is none
+}
