@@ -1,5 +1,6 @@
 // What a scrubber has done so far.
 
+import bytes { Bytes }
 import ./checker { Finding, Verdict }
 
 pub data Tally {
@@ -28,6 +29,9 @@ pub data Report {
   all_passes: Tally = Tally {},
 }
 
+// A checkpoint holds its counts, and not its text.
+Report is Bytes
+
 Report is Shown {
   fn text(self) -> Text {
     pass = @latest_pass
@@ -36,6 +40,24 @@ Report is Shown {
       + "{pass.mended} mended, {pass.unmended} unmended, {pass.lost} lost{doubts}"
   }
 }
+
+// Whether a saved report is of this many blocks, and has room to go on counting.
+internal fn Report.can_go_on(self, blocks: Size) -> Bool {
+  @blocks == blocks
+    and has_room(@completed_passes)
+    and has_room(@covered_blocks)
+    and @latest_pass.can_go_on()
+    and @all_passes.can_go_on()
+}
+
+fn Tally.can_go_on(self) -> Bool {
+  Tally { reads, checked, overtaken, mended, unmended, lost, unverified } = self
+  [reads, checked, overtaken, mended, unmended, lost, unverified].all(has_room)
+}
+
+// A forged count mustn't overflow in a later tick. This is half of an Int's range, so at a billion
+// reads a second, it takes over a century for a count to get here, or from here to an overflow.
+fn has_room(count: Int) -> Bool { 0 <= count < 1 << 62 }
 
 internal fn Report.start_pass(edit self) {
   @covered_blocks = 0

@@ -4,6 +4,7 @@ pub module
 
 import crc
 import ./checker { Checker }
+import ./checkpoint as checkpoints { Checkpoint }
 import ./mirror { Mirror, Positive, Shape }
 import ./report as reports
 import ./route { Route }
@@ -11,6 +12,7 @@ import ./route { Route }
 pub type Finding = checker.Finding
 pub type Spot = checker.Spot
 pub type PowerOfTwo = route.PowerOfTwo
+pub type Refusal = checkpoints.Refusal
 pub type Report = reports.Report
 pub type Tally = reports.Tally
 
@@ -212,6 +214,58 @@ pub fn Scrubber.has_covered(self, block: Size) -> Bool {
   require block < @shape.blocks
 
   @route.has_covered(block / @options.segment_blocks)
+}
+
+// Returns bytes that `restore` can go on from. They take at most 512 bytes, plus two bits for each
+// region. `mirror_number` is any number that tells this mirror from your others.
+pub fn Scrubber.checkpoint(self, mirror_number: Int) -> List<u8> uses nothing {
+  // The block may be written or repaired before a restore, so what a check has seen of it is left
+  // out, and it counts as not started on. `rewound_from` still says if this is its second check.
+  offset = if @checker.check is none { @offset } else { @offset - 1 }
+  Checkpoint {
+    mirror_number,
+    shape: @shape,
+    segment_blocks: @options.segment_blocks,
+    region_segments: @options.region_segments,
+    is_paused: @is_paused,
+    report: @report,
+    route: @route.progress(),
+    offset,
+    rewound_from: @rewound_from,
+    is_segment_damaged: @is_segment_damaged,
+  }.encode()
+}
+
+// Returns a scrubber that goes on from a checkpoint, with the budgets in these options.
+pub fn Scrubber.restore(
+  bytes: [u8],
+  mirror_number: Int,
+  shape: Shape,
+  options: Options = Options {},
+) -> Scrubber fails Refusal uses nothing {
+  saved = Checkpoint.decode(bytes) else fail :damaged
+  if saved.mirror_number != mirror_number or saved.shape != shape { fail :another_mirror }
+  if saved.segment_blocks != options.segment_blocks
+      or saved.region_segments != options.region_segments {
+    fail :another_layout
+  }
+
+  // A checksum can be forged, so all that a tick relies on is tested too.
+  segments = shape.blocks.ceil_div(options.segment_blocks)
+  route = Route.restore(segments, options.region_segments, saved.route) else fail :damaged
+  if not saved.has_place_on(route) or not saved.report.can_go_on(shape.blocks) { fail :damaged }
+
+  Scrubber {
+    shape,
+    options,
+    is_paused: saved.is_paused,
+    report: saved.report,
+    route,
+    checker: Checker(shape),
+    offset: saved.offset,
+    rewound_from: saved.rewound_from,
+    is_segment_damaged: saved.is_segment_damaged,
+  }
 }
 
 fn Scrubber.start_pass(edit self) {

@@ -1,0 +1,62 @@
+// What a scrubber saves, and the bytes that hold it.
+
+import bytes { Bytes }
+import ./mirror { Positive, Shape, checksum }
+import ./report { Report }
+import ./route { PowerOfTwo, Progress, Route }
+
+// Why a scrubber can't be restored. If several apply, it's the first.
+pub type Refusal =
+  | damaged         // The bytes aren't a checkpoint.
+  | another_mirror  // The mirror's number or its shape differs.
+  | another_layout  // `segment_blocks` or `region_segments` differs.
+
+Refusal is Shown {
+  fn text(self) -> Text {
+    match self {
+      :damaged => "The checkpoint is damaged."
+      :another_mirror => "The checkpoint is of another mirror."
+      :another_layout => "The checkpoint has another size of segment or region."
+    }
+  }
+}
+
+// There's no check here, since one that's under way starts over.
+pub data Checkpoint {
+  mirror_number: Int,
+  shape: Shape,
+  segment_blocks: Positive,
+  region_segments: PowerOfTwo,
+  is_paused: Bool,
+  report: Report,
+  route: Progress,
+  offset: Size,
+  rewound_from: Size,
+  is_segment_damaged: Bool,
+}
+
+Checkpoint is Bytes
+
+// Returns the checkpoint in Stet's binary format, followed by a checksum of that.
+pub fn Checkpoint.encode(self) -> List<u8> {
+  var saved = bytes.encode(self)
+  saved.put_le32(checksum(saved))
+  saved
+}
+
+pub fn Checkpoint.decode(saved: [u8]) -> Checkpoint? {
+  body = try saved.slice(0, saved.size - 4)
+  if saved.le32(body.size) != checksum(body) { return none }
+  bytes.try_decode<Checkpoint>(body)
+}
+
+// Whether its place is within the route's current segment, and has gone back by one block at most.
+pub fn Checkpoint.has_place_on(self, route: Route) -> Bool {
+  blocks = if not route.is_finished() and route.current() is some(segment) {
+    min(@segment_blocks, @shape.blocks - segment * @segment_blocks)
+  } else {
+    0
+  }
+
+  @offset <= blocks and @rewound_from <= min(@offset + 1, blocks)
+}
