@@ -1,5 +1,5 @@
 // Checks the rules in NOTES.md on a mirror that others write, free and damage at any moment, even
-// between two calls that the scrubber makes for the same block.
+// between two calls that the scrubber makes for the same block. The program may be restarted too.
 import random
 import scrubber { Finding, Options, Scrubber, Spot, Tally }
 import scrubber/mirror { Mirror, Shape, Stamp, checksum }
@@ -47,6 +47,10 @@ type BusyMirror {
 
   owed_second_check: Size? = none,  // The block whose first check was just overtaken.
   is_second_check: Bool = false,
+
+  restart_chance: F64,
+  next_disk: Int = 0,        // The copy after the one that was last read.
+  abandoned_reads: Int = 0,  // Those of this pass's reads whose check a restart cut short.
 }
 
 // A block gets two checks in a row, and is unverified if both are overtaken.
@@ -121,6 +125,8 @@ BusyMirror is Mirror {
   }
 
   fn read(edit self, disk: Size, block: Size, edit buffer: [u8]) -> Mirror.read {
+    expect disk == if @is_mid_block { @next_disk } else { 0 }
+    @next_disk = disk + 1
     @last_block = block
     @interfere()
     @reads += 1
@@ -170,9 +176,50 @@ BusyMirror is Mirror {
   }
 }
 
+// Goes on from a checkpoint, with new budgets. While the program is down, something else may repair
+// the block that it was on.
+fn restart(edit patrol: Scrubber, edit busy: BusyMirror) {
+  options = Options {
+    ..patrol.options,
+    read_budget: 1 + busy.rng.below(8),
+    skip_budget: 1 + busy.rng.below(4),
+  }
+
+  restored = Scrubber.restore(patrol.checkpoint(7), 7, patrol.shape, options)
+  expect restored.report == patrol.report and restored.is_paused == patrol.is_paused
+
+  // Rule 9.
+  for block in 0..patrol.shape.blocks {
+    expect restored.has_covered(block) == patrol.has_covered(block)
+  }
+
+  patrol = restored
+  if busy.is_mid_block { busy.abandon_check() }
+  if busy.rng.chance(0.3) {
+    busy.repair(busy.rng.below(patrol.shape.disks), busy.last_block)
+  }
+}
+
+// The block is due for the same check again, and what that had seen so far counts for nothing.
+fn BusyMirror.abandon_check(edit self) {
+  @abandoned_reads += @next_disk
+  @is_mid_block = false
+  @has_mismatch = false
+  @truths[@last_block].seen_bad.clear()
+  if @is_second_check { @owed_second_check = @last_block }
+}
+
+fn BusyMirror.repair(edit self, disk: Size, block: Size) {
+  stamp = @disks.stamp(block) else return
+  bytes = @truths[block].written else panic("the block is allocated")
+  answer = with Mirror = edit @disks { Mirror.mend(disk, stamp, bytes) }
+  if answer is :done { @truths[block].hidden.swap_remove(disk) }
+}
+
 // Makes one tick, which may be paused or crowded out, and returns whether it completed a pass.
 fn checked_tick(edit patrol: Scrubber, edit busy: BusyMirror) -> Bool {
   if busy.rng.chance(0.2) { patrol.pause() } else { patrol.resume() }
+  while busy.rng.chance(busy.restart_chance) { restart(edit patrol, edit busy) }
   budget = patrol.options.read_budget
   foreground = busy.rng.below(budget + 2)
   busy.reads = 0
@@ -223,7 +270,8 @@ test "the rules hold whatever the mirror's other users do" (seed: u64) {
 
   busyness = 0.6 * rng.float()
   truths = List.filled(shape.blocks, Truth {})
-  var busy = BusyMirror { disks: SimulatedMirror(shape), truths, rng, busyness }
+  restart_chance = each(0.0, 0.2)
+  var busy = BusyMirror { disks: SimulatedMirror(shape), truths, rng, busyness, restart_chance }
   for block in 0..shape.blocks {
     if busy.rng.chance(0.8) { busy.write(block) }
   }
@@ -234,6 +282,7 @@ test "the rules hold whatever the mirror's other users do" (seed: u64) {
     }
 
     unverified_before = patrol.report.all_passes.unverified
+    busy.abandoned_reads = 0
     var ticks = 0
     while not checked_tick(edit patrol, edit busy) {
       ticks += 1
@@ -245,7 +294,7 @@ test "the rules hold whatever the mirror's other users do" (seed: u64) {
     expect busy.truths.all(truth => truth.is_covered(shape))
     expect patrol.report.covered_blocks == shape.blocks
     pass = patrol.report.latest_pass
-    expect pass.reads <= (3 * shape.blocks + pass.overtaken) * shape.disks
+    expect pass.reads - busy.abandoned_reads <= (3 * shape.blocks + pass.overtaken) * shape.disks
 
     // Rule 5. One write can't hide damage from a pass, whenever it comes.
     expect busy.truths.all(truth => truth.hidden.is_empty() or truth.changes > 1)

@@ -1,7 +1,7 @@
 // Compares the scrubber with the plainest one, which goes through the blocks in order, and knows
 // what each should hold without any checksum.
 import random
-import scrubber { Finding, Options, Scrubber, Spot }
+import scrubber { Finding, Options, Scrubber, Spot, Tally }
 import scrubber/mirror { Mirror, Shape }
 import scrubber/simulator { Damage, SimulatedMirror }
 
@@ -103,6 +103,53 @@ test "pauses and foreground traffic change nothing but when a pass does its work
   }
 
   expect whole.completed_pass and findings == whole.findings and patrol.report == quiet.report
+}
+
+test "restarts and crashes change nothing but how much a pass has to read again" (seed: u64) {
+  var rng = random.new(seed)
+  shape = Shape { disks: 1 + rng.below(4), blocks: rng.below(60), block_size: 4 }
+  var disks = SimulatedMirror(shape)
+  _ = fill(edit disks, edit rng)
+  options = Options {
+    read_budget: 1 + rng.below(12),
+    skip_budget: 1 + rng.below(4),
+    segment_blocks: 1 + rng.below(5),
+    region_segments: 1 << rng.below(3),
+  }
+
+  var quiet_disks = copy disks
+  var quiet = Scrubber(shape, Options { ..options, read_budget: 1 << 56, skip_budget: 1 << 56 })
+  var patrol = Scrubber(shape, options)
+  for pass in 1..=2 {
+    start = spots_read().size
+    whole = with Mirror = edit quiet_disks { quiet.tick() }
+    expected_reads = copy spots_read()[start..]
+
+    var findings = List<Finding>(), reads = List<Spot>()
+    while patrol.report.completed_passes < pass {
+      if rng.chance(0.3) {
+        saved = patrol.checkpoint(7)
+
+        // A crash loses a tick. It's made on a copy of the disks, so that the damage is still
+        // there.
+        var lost_disks = copy disks
+        if rng.chance(0.5) {
+          with Mirror = edit lost_disks { _ = patrol.tick() }
+        }
+
+        patrol = Scrubber.restore(saved, 7, shape, options)
+        reads.truncate(reads.size - reads.size % shape.disks)
+      }
+
+      tick = with Mirror = edit disks { patrol.tick() }
+      findings.extend(tick.findings)
+      reads.extend(spots_read().last_items(tick.reads))
+    }
+
+    expect findings == whole.findings and reads == expected_reads
+    expect patrol.report.covered_blocks == shape.blocks
+    expect Tally { ..patrol.report.latest_pass, reads: reads.size } == quiet.report.latest_pass
+  }
 }
 
 // Returns all that the test has read so far, on either mirror.
