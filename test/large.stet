@@ -1,5 +1,5 @@
 // Runs whole passes at full size with the default options, and prints how long they take.
-import scrubber { Scrubber, Tally }
+import scrubber { Finding, Report, Scrubber, Spot, Tally }
 import scrubber/mirror { Mirror, Shape, Stamp, checksum }
 import scrubber/simulator { SimulatedMirror }
 
@@ -38,13 +38,13 @@ fn scrub_full_disks() {
   }
 }
 
-// A mirror too large to store. One block in each `spacing` is allocated, and holds zeros. Its
-// second disk is dead.
-type SparseMirror { spacing: Int, zeros_checksum: u32 }
+// A mirror too large to store. One block in each `spacing` is allocated, from `first` on, and holds
+// zeros. Its second disk is dead.
+type SparseMirror { first: Size = 0, spacing: Int, zeros_checksum: u32 }
 
 SparseMirror is Mirror {
   fn first_allocated(self, start: Size, end: Size) -> Stamp? {
-    block = start.round_up(@spacing)
+    block = @first + max(start - @first, 0).round_up(@spacing)
     if block < end { Stamp { block, checksum: @zeros_checksum, generation: 1 } } else { none }
   }
 
@@ -67,7 +67,59 @@ fn scrub_sparse_disks() {
   }
 }
 
+// Runs one pass. If `restarts`, it goes on from a checkpoint after every 1,000 ticks, and at the
+// end.
+fn restarted_pass(shape: Shape, restarts: Bool) -> (List<Finding>, Report) {
+  var patrol = Scrubber(shape), findings = List<Finding>(), ticks = 0, largest = 0, longest = 0s
+  while patrol.report.completed_passes == 0 {
+    tick = patrol.tick()
+    findings.extend(tick.findings)
+    ticks += 1
+    if restarts and (ticks % 1000 == 0 or tick.completed_pass) {
+      start = Clock.monotonic()
+      saved = patrol.checkpoint(7)
+      patrol = Scrubber.restore(saved, 7, shape) catch refusal { panic("{refusal}") }
+      longest = max(longest, Clock.monotonic() - start)
+      largest = max(largest, saved.size)
+    }
+  }
+
+  if restarts {
+    Console.print("  the longest restart {longest}, the largest {largest} bytes")
+  }
+
+  regions = shape.blocks.ceil_div(patrol.options.segment_blocks * patrol.options.region_segments)
+  if largest > 512 + regions / 4 { panic("a checkpoint was too large") }
+  (findings, patrol.report)
+}
+
+fn restart_full_disks() {
+  shape = Shape { disks: 2, blocks: 262_144, block_size: 4 }
+  var disks = SimulatedMirror(shape)
+  for block in 0..shape.blocks { disks.write(block, u32(block).le_bytes()) }
+  Console.print("262,144 blocks, restarted:")
+  (_, report) = with Mirror = edit disks { restarted_pass(shape, true) }
+  if report.latest_pass != (Tally { reads: 2 * shape.blocks, checked: shape.blocks }) {
+    panic("a block was missed, or read twice")
+  }
+}
+
+// Damage in the last region makes a checkpoint as large as it can be.
+fn restart_sparse_disks() {
+  shape = Shape { disks: 2, blocks: 1 << 32, block_size }
+  last = shape.blocks - 1
+  zeros_checksum = checksum([u8(0); block_size])
+  Console.print("2 x 16 TiB, only the last block allocated, restarted:")
+  with Mirror = (SparseMirror { first: last, spacing: 1, zeros_checksum }) {
+    (findings, report) = restarted_pass(shape, true)
+    if findings != [:unmended(Spot { disk: 1, block: last })] { panic("the dead spot was missed") }
+    if (findings, report) != restarted_pass(shape, false) { panic("restarts changed the pass") }
+  }
+}
+
 fn main() {
   scrub_full_disks()
   scrub_sparse_disks()
+  restart_full_disks()
+  restart_sparse_disks()
 }
