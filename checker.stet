@@ -49,6 +49,12 @@ pub fn Checker.new(shape: Shape) -> Checker {
   Checker { disks: shape.disks, good: buffer, spare: buffer }
 }
 
+// Returns a new checker that proofs take to have just had its check of this block overtaken, if
+// there's a block. That's all that a restart keeps of earlier checks.
+pub fn Checker.restore(shape: Shape, overtaken: ProofOnly<Size?>) -> Checker {
+  Checker { ..Checker(shape), endings: proof_only([overtaken]) }
+}
+
 pub fn Checker.start(edit self, stamp: Stamp) {
   @check = Check { stamp }
   @bad_disks.clear()

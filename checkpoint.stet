@@ -39,12 +39,18 @@ Checkpoint is Bytes
 
 // Returns the checkpoint in Stet's binary format, followed by a checksum of that.
 pub fn Checkpoint.encode(self) -> List<u8> {
+  claim @is_held_in(result)
+
   var saved = bytes.encode(self)
   saved.put_le32(checksum(saved))
   saved
 }
 
 pub fn Checkpoint.decode(saved: [u8]) -> Checkpoint? {
+  claim every checkpoint: Checkpoint {
+    if checkpoint.is_held_in(saved) { result == checkpoint }
+  }
+
   body = try saved.slice(0, saved.size - 4)
   if saved.le32(body.size) != checksum(body) { return none }
   bytes.try_decode<Checkpoint>(body)
@@ -59,4 +65,15 @@ pub fn Checkpoint.has_place_on(self, route: Route) -> Bool {
   }
 
   @offset <= blocks and @rewound_from <= min(@offset + 1, blocks)
+}
+
+internal spec fn Checkpoint.is_held_in(self, saved: [u8]) -> Bool {
+  end = saved.size - 4
+  end >= 0 and bytes.spells(saved[..end], self) and saved.le32(end) == checksum(saved[..end])
+}
+
+// The block that's due for its second check, if there's one.
+internal spec fn Checkpoint.rechecked_block(self, route: Route) -> Size? {
+  segment = try route.current()
+  if @offset < @rewound_from { Size.of(segment * @segment_blocks + @offset) } else { none }
 }

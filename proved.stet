@@ -1,7 +1,8 @@
 // This file is only here for its proof. It has no "pub module" line, so users can't import it.
+import crc
 import ./checker { Finding }
 import ./mirror { Mirror, Stamp }
-import ./scrubber { Scrubber }
+import ./scrubber { Options, Scrubber }
 
 pub type Call = tick(Size) | pause | resume
 
@@ -108,4 +109,133 @@ pub fn finish_pass(edit patrol: Scrubber, foreground: Size) {
 
     if patrol.tick(foreground).completed_pass { return }
   }
+}
+
+// Takes a checkpoint, and returns the scrubber that's restored from its bytes.
+pub fn restarted(patrol: Scrubber, mirror_number: Int, options: Options) -> Scrubber {
+  proved require patrol.is_in_place()
+
+  // It isn't refused, unless the layout has changed or a count has reached 2^62.
+  claim succeeds
+    == (patrol.options.has_layout_of(options) and patrol.report.is_in_range(patrol.shape.blocks))
+  claim if succeeds {
+    result.goes_on_from(patrol)
+      and result.shape == patrol.shape
+      and result.options == options
+      and result.checker.check is none
+      and result.is_in_place()
+  }
+
+  // It has covered just the same blocks, and is past no copy that the original had yet to read.
+  claim if succeeds {
+    every block in 0..patrol.shape.blocks { result.has_covered(block) == patrol.has_covered(block) }
+  }
+
+  claim if succeeds {
+    every block in 0..patrol.shape.blocks {
+      every disk in 0..patrol.shape.disks {
+        if result.is_past(disk, block) { patrol.is_past(disk, block) }
+      }
+    }
+  }
+
+  // No copy that was in doubt is forgotten.
+  claim if succeeds { result.keeps_doubts_of(patrol, []) }
+
+  Scrubber.restore(patrol.checkpoint(mirror_number), mirror_number, patrol.shape, options)
+}
+
+pub type Event =
+  | call(Call)
+  | save              // A checkpoint is taken.
+  | restore(Options)  // The program goes on from the latest one, and the work since then is lost.
+
+// A completed pass has read every copy of every block that the mirror didn't call free, however
+// many restarts and crashes it took.
+pub fn run_pass_with_crashes(edit patrol: Scrubber, mirror_number: Int, events: [Event]) -> Bool {
+  proved require patrol.is_between_passes() and patrol.is_in_place()
+  claim if succeeds and result {
+    every block in 0..patrol.shape.blocks {
+      every disk in 0..patrol.shape.disks { scrubber.is_accounted_for(disk, block) }
+    }
+  }
+
+  claim patrol.shape == old patrol.shape
+  claim if succeeds and result { patrol.is_between_passes() and patrol.is_in_place() }
+
+  // A checkpoint depends on nothing but the scrubber, so a copy of that stands for the stored
+  // bytes.
+  var saved = copy patrol
+  for event in events {
+    invariant patrol.shape == old patrol.shape and saved.shape == old patrol.shape
+    invariant patrol.is_in_place() and saved.is_in_place()
+    invariant has_skipped_nothing(patrol) and has_skipped_nothing(saved)
+
+    match event {
+      :call(:tick(foreground)) => if patrol.tick(foreground).completed_pass { return true }
+      :call(:pause) => patrol.pause()
+      :call(:resume) => patrol.resume()
+      :save => saved = patrol
+      :restore(options) => patrol = restarted(saved, mirror_number, options)
+    }
+  }
+
+  false
+}
+
+spec fn has_skipped_nothing(patrol: Scrubber) -> Bool {
+  every block in 0..patrol.shape.blocks {
+    every disk in 0..patrol.shape.disks {
+      if patrol.is_past(disk, block) { scrubber.is_accounted_for(disk, block) }
+    }
+  }
+}
+
+// Returns a pass's findings, or none if these calls don't complete it. Each call may have a restart
+// before it, with these options.
+pub fn collect_findings_with_restarts(
+  edit patrol: Scrubber,
+  mirror_number: Int,
+  calls: [(Options?, Call)],
+) -> List<Finding>? {
+  proved require patrol.is_between_passes() and patrol.is_in_place()
+
+  // A copy is only overwritten if it failed under that stamp, and with bytes that pass its
+  // checksum.
+  claim before Mirror.mend(disk, stamp, bytes) {
+    checker.read_passes(disk, stamp, _) returned false and crc.crc32c(0, bytes) == stamp.checksum
+  }
+
+  claim if succeeds and result is some(findings) {
+    every finding in findings { (old patrol.checker).is_true(finding) }
+  }
+
+  // If a copy failed, even in a check that a restart cut short, a finding names its block, unless
+  // after that read the copy passed a check or the mirror said that the block was free.
+  claim if succeeds and result is some(findings) {
+    after checker.read_passes(disk, stamp, _) returned false {
+      scrubber.is_resolved(disk, stamp.block, findings)
+    }
+  }
+
+  var findings = List<Finding>()
+  for (restart, call) in calls {
+    invariant patrol.shape == old patrol.shape
+    invariant patrol.is_in_place() and patrol.doubts_what_failed(findings)
+    invariant patrol.checker.suspects_only_damage_since(old patrol.checker)
+    invariant every finding in findings { (old patrol.checker).is_true(finding) }
+
+    if restart is some(options) { patrol = restarted(patrol, mirror_number, options) }
+    match call {
+      :tick(foreground) => {
+        tick = patrol.tick(foreground)
+        findings.extend(tick.findings)
+        if tick.completed_pass { return findings }
+      }
+      :pause => patrol.pause()
+      :resume => patrol.resume()
+    }
+  }
+
+  none
 }

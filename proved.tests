@@ -18,3 +18,27 @@ test "the functions that are proved do complete passes" {
 
   expect patrol.report.completed_passes == 3
 }
+
+test "a restart is only refused if the layout has changed" {
+  patrol = Scrubber(Shape { disks: 2, blocks: 3, block_size: 4 })
+  expect restarted(patrol, 7, Options { read_budget: 1 }).options.read_budget == 1
+  expect restarted(patrol, 7, Options { segment_blocks: 1 }) fails :another_layout
+}
+
+test "the functions that are proved do complete passes across restarts and crashes" {
+  var disks = SimulatedMirror(Shape { disks: 2, blocks: 3, block_size: 4 })
+  disks.write(1, "data")
+  disks.damage(0, 1, :dead)
+  options = Options { read_budget: 1 }
+  var patrol = Scrubber(disks.shape, options)
+  tick = Event.call(:tick(0))
+  with Mirror = edit disks {
+    events: List<Event> = [tick, :save, tick, :restore(options), tick, tick, tick]
+    expect run_pass_with_crashes(edit patrol, 7, events)
+    calls: List<(Options?, Call)> = [(options, :tick(0)), (Options {}, :tick(0))]
+    expect collect_findings_with_restarts(edit patrol, 7, calls)
+      == [:unmended(Spot { disk: 0, block: 1 })]
+  }
+
+  expect patrol.report.completed_passes == 2 and patrol.report.all_passes.reads == 6
+}

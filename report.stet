@@ -43,6 +43,8 @@ Report is Shown {
 
 // Whether a saved report is of this many blocks, and has room to go on counting.
 internal fn Report.can_go_on(self, blocks: Size) -> Bool {
+  claim result == @is_in_range(blocks)
+
   @blocks == blocks
     and has_room(@completed_passes)
     and has_room(@covered_blocks)
@@ -86,5 +88,20 @@ fn Tally.count_finding(edit self, finding: Finding) {
     :unmended(_) => @unmended += 1
     :lost(_) => @lost += 1
     :unverified(_) => @unverified += 1
+  }
+}
+
+// Whether it's of this many blocks, and every count is from 0 to 2^62 - 1.
+internal spec fn Report.is_in_range(self, blocks: Size) -> Bool {
+  @blocks == blocks
+    and min(@completed_passes, @covered_blocks) >= 0
+    and max(@completed_passes, @covered_blocks) < 1 << 62
+    and @latest_pass.is_in_range()
+    and @all_passes.is_in_range()
+}
+
+spec fn Tally.is_in_range(self) -> Bool {
+  every count in [@reads, @checked, @overtaken, @mended, @unmended, @lost, @unverified] {
+    0 <= count < 1 << 62
   }
 }

@@ -25,7 +25,7 @@ pub data Search {
 
 pub type Route {
   pub readonly segments: Size,
-  region_segments: PowerOfTwo,
+  pub readonly region_segments: PowerOfTwo,
   width: Width,
   steps: Size = 0,
   search: Search? = none,
@@ -38,6 +38,7 @@ pub type Route {
   damaged: BitSet = BitSet(),
 }
   claim @segments <= 1 << @width and @steps <= 1 << @width
+  claim @is_sized_right()
   claim every region: Int {
     if @damaged.has(region) { @searched.has(region) }
   }
@@ -57,10 +58,14 @@ pub fn Route.new(segments: Size, region_segments: PowerOfTwo) -> Route {
   claim result.segments == segments and not result.is_finished()
   claim every segment in 0..segments { not result.has_covered(segment) }
 
-  Route { segments, region_segments, width: u64(max(segments - 1, 0)).bit_width() }
+  Route { segments, region_segments, width: width_of(segments) }
 }
 
+fn width_of(segments: Size) -> Width { u64(max(segments - 1, 0)).bit_width() }
+
 pub fn Route.progress(self) -> Progress {
+  claim result.describes(self)
+
   Progress {
     steps: @steps,
     search: @search,
@@ -71,9 +76,24 @@ pub fn Route.progress(self) -> Progress {
 
 // Returns none if no route could go on from there. The progress may have been forged.
 pub fn Route.restore(segments: Size, region_segments: PowerOfTwo, progress: Progress) -> Route? {
+  claim if result is some(route) {
+    route.segments == segments and route.region_segments == region_segments
+  }
+
+  // Any route's own progress is accepted, and gives that route back.
+  claim every original: Route {
+    if progress.describes(original)
+        and original.segments == segments
+        and original.region_segments == region_segments {
+      result is some(route) and route.is_same_as(original)
+    }
+  }
+
   start = Route(segments, region_segments)
   searched = BitSet.of_words(progress.searched)
   damaged = BitSet.of_words(progress.damaged)
+  prove every region: Int { searched.has(region) == has_bit(progress.searched, region) }
+  prove every region: Int { damaged.has(region) == has_bit(progress.damaged, region) }
   if progress.steps > 1 << start.width or not searched.has_all(damaged) { return none }
   if searched.first_from(segments.ceil_div(region_segments)) is not none { return none }
 
@@ -221,6 +241,36 @@ spec fn Route.is_in_bounds(self, search: Search) -> Bool {
   search.start <= search.first_damaged <= search.last_damaged < search.end <= @segments
     and @is_worth_searching(search.start, search.first_damaged)
     and @is_worth_searching(search.end - 1, search.last_damaged)
+}
+
+// Only a restore needs this, so it's kept out of the way of other proofs.
+spec fn Route.is_sized_right(self) -> Bool {
+  opaque
+  @width == width_of(@segments) and every region: Int {
+    if @searched.has(region) { region < @segments.ceil_div(@region_segments) }
+  }
+}
+
+internal spec fn Progress.describes(self, route: Route) -> Bool {
+  opaque
+  @steps == route.steps and @search == route.search and every region: Int {
+    has_bit(@searched, region) == route.searched.has(region)
+      and has_bit(@damaged, region) == route.damaged.has(region)
+  }
+}
+
+spec fn has_bit(words: [u64], number: Int) -> Bool {
+  0 <= number < 64 * words.size and ((words[number / 64] >> (number % 64)) & 1) == 1
+}
+
+// Two sets can have the same regions and yet differ in their spare room, so this isn't `identical`.
+internal spec fn Route.is_same_as(self, other: Route) -> Bool {
+  (@segments, @region_segments, @steps) == (other.segments, other.region_segments, other.steps)
+    and (@width, @search) == (other.width, other.search)
+    and every region: Int {
+      @searched.has(region) == other.searched.has(region)
+        and @damaged.has(region) == other.damaged.has(region)
+    }
 }
 
 internal spec fn Route.steps_left(self) -> Int { (1 << @width) - @steps }

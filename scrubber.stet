@@ -57,7 +57,8 @@ pub type Scrubber {
 }
   claim @checker.disks == @shape.disks
   claim @route.segments == @shape.blocks.ceil_div(@options.segment_blocks)
-  claim if @route.is_finished() { @offset == 0 }
+  claim @route.region_segments == @options.region_segments
+  claim if @route.is_finished() or @route.current() is none { @offset == 0 }
   claim if @route.current() is some(segment) {
     segment * @options.segment_blocks + @offset <= @shape.blocks
   }
@@ -73,11 +74,13 @@ pub type Scrubber {
 
   // The budget that a tick's claims speak of is always the one that the caller chose.
   claim every pub method { @options == old @options and @shape == old @shape }
+  claim every pub method { @report.blocks == old @report.blocks }
 
 // Every tick has to be given the same mirror, which has this shape.
 pub fn Scrubber.new(shape: Shape, options: Options = Options {}) -> Scrubber {
   claim result.shape == shape and result.options == options
   claim result.is_between_passes() and result.is_in_place() and not result.is_paused
+  claim result.report.is_in_range(shape.blocks)
 
   segments = shape.blocks.ceil_div(options.segment_blocks)
   Scrubber {
@@ -219,6 +222,11 @@ pub fn Scrubber.has_covered(self, block: Size) -> Bool {
 // Returns bytes that `restore` can go on from. They take at most 512 bytes, plus two bits for each
 // region. `mirror_number` is any number that tells this mirror from your others.
 pub fn Scrubber.checkpoint(self, mirror_number: Int) -> List<u8> uses nothing {
+  claim never panics
+  claim any saved: Checkpoint {
+    saved.is_held_in(result) and @is_saved_as(saved) and saved.mirror_number == mirror_number
+  }
+
   // The block may be written or repaired before a restore, so what a check has seen of it is left
   // out, and it counts as not started on. `rewound_from` still says if this is its second check.
   offset = if @checker.check is none { @offset } else { @offset - 1 }
@@ -243,6 +251,33 @@ pub fn Scrubber.restore(
   shape: Shape,
   options: Options = Options {},
 ) -> Scrubber fails Refusal uses nothing {
+  // Whatever the bytes are, a scrubber that comes of them is one that a tick's claims hold for.
+  claim never panics
+  claim terminates
+  claim if succeeds {
+    result.shape == shape
+      and result.options == options
+      and result.checker.check is none
+      and result.is_in_place()
+      and result.report.is_in_range(shape.blocks)
+  }
+
+  // A scrubber's own checkpoint is only refused for the reasons that the caller is given, and
+  // otherwise gives that scrubber back.
+  claim every original: Scrubber {
+    every saved: Checkpoint {
+      if saved.is_held_in(bytes) and original.is_saved_as(saved) {
+        if saved.mirror_number != mirror_number or original.shape != shape {
+          fails :another_mirror
+        } else if not original.options.has_layout_of(options) {
+          fails :another_layout
+        } else if original.is_in_place() and original.report.is_in_range(shape.blocks) {
+          succeeds and result.goes_on_from(original)
+        }
+      }
+    }
+  }
+
   saved = Checkpoint.decode(bytes) else fail :damaged
   if saved.mirror_number != mirror_number or saved.shape != shape { fail :another_mirror }
   if saved.segment_blocks != options.segment_blocks
@@ -252,16 +287,29 @@ pub fn Scrubber.restore(
 
   // A checksum can be forged, so all that a tick relies on is tested too.
   segments = shape.blocks.ceil_div(options.segment_blocks)
-  route = Route.restore(segments, options.region_segments, saved.route) else fail :damaged
+  restored = Route.restore(segments, options.region_segments, saved.route)
+  prove every original: Scrubber {
+    if original.is_saved_as(saved) {
+      original.route.segments == segments
+        and original.route.region_segments == options.region_segments
+    }
+  }
+
+  prove every original: Scrubber {
+    if original.is_saved_as(saved) { restored is some(same) and same.is_same_as(original.route) }
+  }
+
+  route = restored else fail :damaged
   if not saved.has_place_on(route) or not saved.report.can_go_on(shape.blocks) { fail :damaged }
 
+  overtaken: ProofOnly<Size?> = proof_only(saved.rechecked_block(route))
   Scrubber {
     shape,
     options,
     is_paused: saved.is_paused,
     report: saved.report,
     route,
-    checker: Checker(shape),
+    checker: Checker.restore(shape, overtaken),
     offset: saved.offset,
     rewound_from: saved.rewound_from,
     is_segment_damaged: saved.is_segment_damaged,
@@ -459,26 +507,59 @@ internal spec fn Scrubber.is_in_place(self) -> Bool {
     }
 }
 
+spec fn Scrubber.is_saved_as(self, saved: Checkpoint) -> Bool {
+  saved.shape == @shape
+    and saved.segment_blocks == @options.segment_blocks
+    and saved.region_segments == @options.region_segments
+    and saved.is_paused == @is_paused
+    and saved.report == @report
+    and saved.route.describes(@route)
+    and saved.offset == @offset - Int(@checker.check is not none)
+    and saved.rewound_from == @rewound_from
+    and saved.is_segment_damaged == @is_segment_damaged
+}
+
+internal spec fn Options.has_layout_of(self, other: Options) -> Bool {
+  @segment_blocks == other.segment_blocks and @region_segments == other.region_segments
+}
+
+// Whether this is the original again, apart from its budgets, and a check that has to start over.
+internal spec fn Scrubber.goes_on_from(self, original: Scrubber) -> Bool {
+  @report == original.report
+    and @is_paused == original.is_paused
+    and @route.is_same_as(original.route)
+    and @offset == original.offset - Int(original.checker.check is not none)
+    and @rewound_from == original.rewound_from
+    and @is_segment_damaged == original.is_segment_damaged
+    and every block: Size {
+      if @checker.was_just_overtaken(block) { original.checker.was_just_overtaken(block) }
+    }
+}
+
 // Whether no doubt has been dropped, either an earlier one or one that a read has raised since.
 spec fn Scrubber.has_followed_up_since(self, earlier: Scrubber, findings: [Finding]) -> Bool {
   @is_in_place() and @keeps_doubts_of(earlier, findings) and @doubts_what_failed(findings)
 }
 
-// Whether a copy is in a check that it hasn't passed, or in a block that's due for its second.
+// Whether a copy is in a check that it hasn't passed, or in the block that's to be checked next, as
+// one is after an overtaken check or a restart.
 spec fn Scrubber.doubts(self, disk: Size, block: Size) -> Bool {
-  disk < @shape.disks
-    and (@checker.doubts(disk, block) or (@offset < @rewound_from and @unchecked().start == block))
+  is_next = @checker.check is none
+    and not @route.is_finished()
+    and not @unchecked().is_empty()
+    and @unchecked().start == block
+  disk < @shape.disks and (@checker.doubts(disk, block) or is_next)
 }
 
 internal spec fn Scrubber.doubts_nothing(self) -> Bool {
-  @checker.check is none and @offset >= @rewound_from
+  @checker.check is none and @offset >= @rewound_from and @route.is_finished()
 }
 
 internal spec fn is_resolved(disk: Size, block: Size, findings: [Finding]) -> Bool {
   checker.is_named(block, findings) or checker.has_passed(disk, block) or is_called_free(block)
 }
 
-spec fn Scrubber.keeps_doubts_of(self, earlier: Scrubber, findings: [Finding]) -> Bool {
+internal spec fn Scrubber.keeps_doubts_of(self, earlier: Scrubber, findings: [Finding]) -> Bool {
   every block: Size {
     every disk: Size {
       not earlier.doubts(disk, block) or @doubts(disk, block) or is_resolved(disk, block, findings)

@@ -15,11 +15,12 @@ pub fn scrub_shared(edit patrol: Scrubber, edit shared: SharedMirror, calls: [Ca
   // A copy is only overwritten if it was found to be bad, and with bytes that pass the checksum
   // that its block has at that moment. And nobody has written or freed the block since it got the
   // stamp that the copy was tested against, even with the same bytes.
-  claim before note_overwrite(disk, stamp, bytes, is_latest) {
+  claim before note_overwrite(disk, stamp, _, _) {
     checker.read_passes(disk, stamp, _) returned false
-      and crc.crc32c(0, bytes) == stamp.checksum
-      and is_latest
   }
+
+  claim before note_overwrite(_, stamp, bytes, _) { crc.crc32c(0, bytes) == stamp.checksum }
+  claim before note_overwrite(_, _, _, is_latest) { is_latest }
 
   // This is the scrubber's half of that, which keeps the proof quick.
   claim before SharedMirror.mend(_, _, stamp, bytes) { crc.crc32c(0, bytes) == stamp.checksum }
