@@ -1,3 +1,4 @@
+import codec
 import random
 import ./mirror { Mirror }
 import ./report { Tally }
@@ -169,4 +170,12 @@ test "the largest mirror's checkpoint is small until it has been searched" {
   largest = Shape { disks: 2, blocks: 1 << 56, block_size: 4 }
   saved = Scrubber(largest).checkpoint(-1)
   expect saved.size <= 512 and Scrubber.restore(saved, -1, largest).report.blocks == 1 << 56
+}
+
+test "a checkpoint that the first release took, in the middle of a search, still opens" {
+  hex = "8a8b00fc05140b502de5449d6c048ddab602c788cf00000785424068580f7ed697ceb7871519ec19f82fd76f"
+    + "0f918cd710e70001010d00181b00871519ec19f82fd76f0f918cd710e70001010d00181b00000c14837a05f3"
+    + "1fceb70402140084ee72019d9aa8c5b3400285241ff4615ed1c8d7fefb060306040440030102bc1f0bfb"
+  saved = codec.from_hex(hex) else panic("it's hex")
+  expect Scrubber.restore(saved, 7, shape, options).checkpoint(7) == checkpoint_after(9)
 }
