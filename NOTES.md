@@ -39,4 +39,4 @@ They hold across restarts too. After a crash, the pass is the work up to its che
 - A check that had read only some copies starts over after a restart. Its reads stay counted, but it isn't a check and isn't overtaken, and what it saw starts no search. A second check is still the second.
 - A checkpoint may be restored many times. The report goes back to what it was, and the work since is done again. But a search isn't repeated if the damage that started it has been mended, so what it had found in segments that were already covered waits for the next pass.
 - A restore is refused for the first of these that applies: the bytes are damaged, they're of another mirror (its number, disks, blocks or block size), or they have another layout (the size of a segment or a region).
-- Bytes with a right checksum are refused as damaged too if no scrubber could go on from them, as with a place outside the mirror, or a count that's negative or has reached 2^62. Other forged bytes may misstate progress.
+- Bytes that pass those tests are still refused as damaged if no scrubber could go on from them, as with a place outside the mirror, or a count that's negative or has reached 2^62. Other forged bytes may misstate progress.

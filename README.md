@@ -38,6 +38,51 @@ mended block 700 on disk 1
 
 For a demo that draws a whole pass, build demo/main.stet with `stet build demo/main.stet -o tmp/demo`, and run tmp/demo.
 
+## Carrying a pass across a restart
+Between any two ticks, `checkpoint` gives you bytes to store, and `Scrubber.restore` goes on from them. Neither touches the mirror. Each run of this program takes the same pass a little further.
+
+```stet
+import io
+import disks/scrubber { Options, Scrubber }
+import disks/scrubber/mirror { Mirror, Shape }
+import disks/scrubber/simulator { SimulatedMirror }
+
+const mirror_number = 7  // Change this whenever a disk is replaced.
+
+fn restore_or_start(shape: Shape, options: Options) -> Scrubber {
+  saved = io.read("scrub.checkpoint") catch e {
+    if e.reason is :missing { return Scrubber(shape, options) }
+    fail e
+  }
+
+  Scrubber.restore(saved, mirror_number, shape, options) catch refusal {
+    Console.print("{refusal} Starting a new pass.")
+    Scrubber(shape, options)
+  }
+}
+
+fn main() {
+  var disks = SimulatedMirror(Shape { disks: 2, blocks: 1000, block_size: 4 })
+  for block in 0..1000 { disks.write(block, "data") }
+
+  var patrol = restore_or_start(disks.shape, Options {})
+  for _ in 0..3 {
+    tick = with Mirror = edit disks { patrol.tick() }
+    for finding in tick.findings { Console.print("{finding}") }
+  }
+
+  io.save("scrub.checkpoint", patrol.checkpoint(mirror_number))
+  Console.print("{patrol.report}")
+}
+```
+
+- **Change the mirror's number when a disk is replaced.** The old checkpoint is then refused. Otherwise the pass would count blocks as covered that it never read on the new disk.
+- **Deal with a tick's findings before you store a later checkpoint,** which won't tell you of them again. After a crash, the report goes back to what it was at the checkpoint, and the work since is done again.
+- **A restored scrubber** has the same report, coverage, pause, place and search, and the read and skip budgets that you give now.
+- **A check that had read only some copies starts over,** as the same first or second check. So if restarts always come before a check ends, they hold up the pass.
+- **A refusal** is the first of these that applies: `:damaged` if the bytes aren't a checkpoint, `:another_mirror` if the number or the shape differs, and `:another_layout` if `segment_blocks` or `region_segments` does.
+- **A checkpoint** takes at most 512 bytes plus two bits for each region, and holds no block's contents. Its checksum catches accidents, but forged bytes can misstate progress.
+
 ## How it works
 - **It's polite.** A tick reads at most `read_budget` copies, less the `foreground` traffic that you tell it of. It can stop between two copies of a block, so even one spare read makes progress. `pause` and `resume` keep its place.
 - **It samples far and wide first.** Blocks are grouped into segments, and segments into regions. A pass checks one segment of every region before a second of any, and goes from coarse to fine, as in 0, 4, 2, 6, 1, 5, 3, 7.
@@ -52,7 +97,7 @@ The options are described at the top of scrubber.stet.
 Provide the three operations of the port in mirror.stet, as simulator.stet does. Checksums are CRC-32C.
 - Each write has to give its block a new generation, and **your `mend` has to compare the stamp and write in one step**, as under the block's lock. That's what stops a repair from landing on a write that came a moment before it.
 - **Your `first_allocated` mustn't see half a write,** so it needs that lock too. If it gives a stamp while the copies hold another write's bytes, a healthy block can be called lost.
-- **Nothing else may repair the mirror during a pass,** not even a second scrubber. A block is called lost if each copy was bad when it was read, and a repair in between goes unnoticed. So a block that has a good copy could be called lost.
+- **Nothing else may repair the mirror during a pass,** not even a second scrubber, except while the program is down, between a checkpoint and its restore. A block is called lost if each copy was bad when it was read, and a repair in between goes unnoticed. So a block that has a good copy could be called lost.
 - **Any retrying is your `read`'s job.** A read that fails counts as damage even if another try would have worked, so that too can get a healthy block called lost.
 - The operations can't wait as a task does, so real disks need blocking calls. `io.read` and `io.save` don't compile in them.
 
@@ -70,6 +115,13 @@ With any mirror, whatever it answers:
 - **Findings are true.** A copy is only called mended or unmended if the mirror said so. A block is only called lost if every copy failed under one stamp, which the mirror confirmed after the last read.
 - **A pass ends.** Every tick that may read brings it nearer to its end, so it can't go on forever (proved.stet). This assumes that the mirror's operations return, and doesn't rule out a panic.
 
+Of checkpoints, with any mirror:
+- **A restore gives the scrubber back.** A checkpoint's bytes restore to the same report, pause, coverage, place and search, with the options that you give. Only a check that was under way starts over, and a second check is still the second.
+- **A scrubber's own checkpoint is only refused** for another mirror, or else for another layout, and always is for those. This assumes that its counts are from 0 to 2^62 - 1.
+- **Coverage holds across restarts and crashes.** A restored scrubber has covered just the blocks that the original had. A completed pass has asked to read every copy of every block that the mirror didn't call free, however often it went back to its latest checkpoint (proved.stet).
+- **So do the rules on damage, across restarts that lose no ticks.** A bad copy's block is named, as above, even if a restart cut its check short. Findings are true, and a copy is only mended if it failed, with bytes that pass its checksum (proved.stet).
+- **Any bytes are safe to try.** `checkpoint` and `restore` use no port and never panic. Whatever `restore` accepts, even if it was forged, is a scrubber for which all that's said above of a tick holds, as on the budget and what's written, and whose pass ends.
+
 Of the simulated mirror:
 - No old stamp ever comes back. A write gives its block a new generation, and no operation changes another block's stamp. `damage` and `mend` change no stamp at all.
 - `first_allocated` gives a block's current stamp, and passes over no allocated block.
@@ -82,17 +134,19 @@ Of the two together (sharing.stet):
 - With your own mirror, it's up to you that `mend` refuses an old stamp, and that `first_allocated` passes over no allocated block and never sees half a write.
 - Coverage is in two claims: the scrubber only skips what the mirror calls free, and the simulator only calls free what is. The two together are only tested.
 - The claims count overtaken checks, and not writes. That one write can't overtake two checks, and so never hides damage from a pass, is only tested. So is that a block gets no third check in a row.
+- "Damage is answered" and the proof in sharing.stet are of a pass with no restarts. tests/busy.tests checks both with them.
 - A good copy is one that passes CRC-32C, so damage that leaves the checksum the same isn't noticed.
 - The simulator's claims are in terms of `peek` and `stamp`. What each kind of damage does to its copy is only tested.
 - The proofs take std and bitset as correct.
 
 ## What's only tested
-- The report's other numbers, its text and `has_covered`, the order of a tick's findings, and that nothing is reported twice, except by the second check of an overtaken block, or as unverified by a search that comes back to it. tests/busy.tests checks all but the text, and the rules above, after every tick, while writes, frees and damage come between any two of the scrubber's calls.
-- That a pass leaves the same bytes as a plain scrub, and makes the same reads however it's paused or crowded out (tests/plain.tests).
+- The report's other numbers, its text and what `has_covered` says, the order of a tick's findings, and that nothing is reported twice, except by the second check of an overtaken block, or as unverified by a search that comes back to it. tests/busy.tests checks all but the text, and the rules above, after every tick, while writes, frees and damage come between any two of the scrubber's calls, and restarts between ticks.
+- That a pass leaves the same bytes as a plain scrub, and makes the same reads however it's paused or crowded out. And that restarts and crashes change nothing but what has to be read again (tests/plain.tests).
+- A checkpoint's size, that damaged bytes are refused, and that forged ones cause no panic in a later tick (checkpoint.tests and tests/restarts.tests).
 - The order of the patrol and the search, that damage starts a search and a mismatch that a write may explain doesn't, even if it leaves its block unverified, that a pass makes at most three visits to a segment, and the memory that it takes.
 
 ## What's checked at run time
 Indexes, sums and the range of a mirror's answers are checked at run time where they aren't proved. A block or a disk that's outside the mirror's shape is a panic.
 
 ## Speed
-test/large.stet times whole passes. On one 2.5 GHz core, it checks a simulated mirror of 4 KiB blocks at about 4 GB/s, so a full tick of 256 reads takes about 0.25 ms. A pass over 16 TiB that's nearly all free takes about 2 s.
+test/large.stet times whole passes. On one 2.5 GHz core, it checks a simulated mirror of 4 KiB blocks at about 4 GB/s, so a full tick of 256 reads takes about 0.25 ms. A pass over 16 TiB that's nearly all free takes about 2 s. Taking and restoring its checkpoint, of 32 KiB, takes about 0.03 ms.
