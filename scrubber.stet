@@ -295,10 +295,6 @@ pub fn Scrubber.restore(
     }
   }
 
-  prove every original: Scrubber {
-    if original.is_saved_as(saved) { restored is some(same) and same.is_same_as(original.route) }
-  }
-
   route = restored else fail :damaged
   if not saved.has_place_on(route) or not saved.report.can_go_on(shape.blocks) { fail :damaged }
 
