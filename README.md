@@ -77,7 +77,7 @@ fn main() {
 ```
 
 - **Change the mirror's number when a disk is replaced.** The old checkpoint is then refused. Otherwise the pass would count blocks as covered that it never read on the new disk.
-- **Deal with a tick's findings before you store a later checkpoint,** which won't tell you of them again. After a crash, the report goes back to what it was at the checkpoint, and the work since is done again.
+- **Deal with a tick's findings before you store a later checkpoint,** which won't tell you of them again. After a crash, the report goes back to what it was at the checkpoint, and the work since is done again. But a search isn't repeated if the damage that started it has been mended, so what it had found in segments that were already covered waits for the next pass.
 - **A restored scrubber** has the same report, coverage, pause, place and search, and the read and skip budgets that you give now.
 - **A check that had read only some copies starts over,** as the same first or second check. So if restarts always come before a check ends, they hold up the pass.
 - **A refusal** is the first of these that applies: `:damaged` if the bytes aren't a checkpoint, `:another_mirror` if the number or the shape differs, and `:another_layout` if `segment_blocks` or `region_segments` does.
@@ -135,6 +135,7 @@ Of the two together (sharing.stet):
 - Coverage is in two claims: the scrubber only skips what the mirror calls free, and the simulator only calls free what is. The two together are only tested.
 - The claims count overtaken checks, and not writes. That one write can't overtake two checks, and so never hides damage from a pass, is only tested. So is that a block gets no third check in a row.
 - "Damage is answered" and the proof in sharing.stet are of a pass with no restarts. tests/busy.tests checks both with them.
+- After a restore, "It takes two" has the checkpoint's word for it that a block's first check was overtaken. That's proved of a scrubber's own checkpoint, but a forged one can get a block called unverified after one check.
 - A good copy is one that passes CRC-32C, so damage that leaves the checksum the same isn't noticed.
 - The simulator's claims are in terms of `peek` and `stamp`. What each kind of damage does to its copy is only tested.
 - The proofs take std and bitset as correct.
