@@ -1,7 +1,7 @@
 # Notes
 
 ## Open questions
-None.
+- With `whole_checks` on, what should a tick do if it starts with some reads, but fewer than the mirror has disks? The ticket would have it end at once. But if my budget or my traffic made every tick that short, the pass would never end, against rule 6, and a tick can't know that a longer one will come. So for now it reads, and may split a check. If I'd rather have the pass wait, rule 6 has to change.
 
 ## Rules that must always hold
 They hold across restarts too. After a crash, the pass is the work up to its checkpoint and the work since the restore.
@@ -22,11 +22,14 @@ They hold across restarts too. After a crash, the pass is the work up to its che
 - A lost block's copies are left as they are, for whoever tries to recover them.
 - Mends don't count against the read budget, and a mended copy isn't read back until the next pass.
 - Budget that a tick doesn't use isn't saved for later.
+- With `whole_checks` on, a tick ends as soon as it's between two checks with fewer reads left than the mirror has disks, even if the pass has only free blocks to go. The reads that it leaves aren't counted. The option is off by default.
+- A tick that starts with fewer reads than that, but at least one, still works on one check: the one that's under way, or else the next. Only such a tick splits a check.
+- On a mirror that nobody else changes, `whole_checks` only changes which tick a read falls in. A write during a tick can still overtake a check.
 - Foreground traffic may starve the scrubber, since the budget comes first.
 - A new scrubber starts a new pass. A pass only outlasts a restart of the program through a checkpoint.
 - A block that's allocated during a pass may wait for the next one. Until then, it may be called covered though it wasn't read.
 - A tick ends when it completes a pass. The caller decides when the next starts, by ticking again.
-- If a block is written or freed in the middle of its check, a mismatch isn't reported or searched around. The check is counted as overtaken, and the block is checked once more, straight away.
+- If a block is written or freed in the middle of its check, a mismatch isn't reported or searched around. The check is counted as overtaken, and the block is checked once more, straight away. If the tick has no room for that, it comes first in the next, and is still the second check.
 - If that write only comes once mending has begun, the rest of the mends are left to the second check, but the damage was real, so it's searched around. A copy that the first check had reported is reported again if it's still bad.
 - Two checks of a busy block are enough. If the second is overtaken too, the pass moves on, and that tick gives an `unverified` finding with the block's number. It says nothing of whether the block is damaged, and starts no search.
 - The count of unverified blocks is always the number of those findings, for the latest pass and for all passes. A search that comes back to a block can name it, and count it, again.
@@ -35,7 +38,7 @@ They hold across restarts too. After a crash, the pass is the work up to its che
 - A search reads again what the patrol had already passed nearby, since the damage may be newer than that.
 - Once a search has finished with a damaged region, the pass doesn't return to it. Later damage there waits for the next pass.
 - A checkpoint can be taken between any two ticks. It changes nothing, holds no block's contents, and takes at most 512 bytes plus two bits for each region. Neither it nor a restore touches the mirror.
-- A restored scrubber has the checkpoint's report, coverage, pause, place and search, and the read and skip budgets that I give now.
+- A restored scrubber has the checkpoint's report, coverage, pause, place and search, and the read and skip budgets and the `whole_checks` that I give now.
 - A check that had read only some copies starts over after a restart. Its reads stay counted, but it isn't a check and isn't overtaken, and what it saw starts no search. A second check is still the second.
 - A checkpoint may be restored many times. The report goes back to what it was, and the work since is done again. But a search isn't repeated if the damage that started it has been mended, so what it had found in segments that were already covered waits for the next pass.
 - A restore is refused for the first of these that applies: the bytes are damaged, they're of another mirror (its number, disks, blocks or block size), or they have another layout (the size of a segment or a region).
