@@ -30,6 +30,11 @@ pub data Options {
   // A region is a run of segments. Damage starts a search of its region and the two beside it, and
   // the scrubber keeps two bits for each.
   region_segments: PowerOfTwo = 128,
+
+  // Whether a tick leaves its last reads unused if they're too few for all the copies of a block.
+  // Then a write between ticks spoils no check. But a tick that has too few reads from the start
+  // still splits one, so that the pass goes on.
+  whole_checks: Bool = false,
 }
 
 pub data Tick {
@@ -166,10 +171,17 @@ pub fn Scrubber.tick(edit self, foreground: Size = 0) -> Tick uses mirror.Mirror
   claim @report.latest_pass.unverified
     == named + if starts_pass { 0 } else { old @report.latest_pass.unverified }
 
-  // It only stops short of its budget at the end of a pass, or when it has used up its skips.
+  // It only stops short of its budget at the end of a pass, when it has used up its skips, or when
+  // it has made some reads and has too few left for a whole check that the caller asked for.
+  spec unused = old @options.read_budget - foreground - result.reads
   claim Scrubber.step.calls.size <= result.reads + old @options.skip_budget
-  claim if not old @is_paused and result.reads < old @options.read_budget - foreground {
-    result.completed_pass or Scrubber.step.calls.size == result.reads + old @options.skip_budget
+  claim if not old @is_paused and unused > 0 {
+    result.completed_pass
+      or Scrubber.step.calls.size == result.reads + old @options.skip_budget
+      or (@options.whole_checks
+        and result.reads > 0
+        and unused < @shape.disks
+        and @checker.check is none)
   }
 
   // A tick that may read gets nearer to the end of the pass, and any other changes nothing.
@@ -203,6 +215,8 @@ pub fn Scrubber.tick(edit self, foreground: Size = 0) -> Tick uses mirror.Mirror
         and every finding in tick.findings { @checker.has_tried_twice(old @checker, finding) }
     }
 
+    // A tick's first check is never put off, or short ticks could hold up the pass for good.
+    if tick.reads > 0 and @should_put_off_check(allowance - tick.reads) { break }
     if @step(edit tick.findings) { tick.reads += 1 } else { skips += 1 }
   }
 
@@ -244,7 +258,8 @@ pub fn Scrubber.checkpoint(self, mirror_number: Int) -> List<u8> uses nothing {
   }.encode()
 }
 
-// Returns a scrubber that goes on from a checkpoint, with the budgets in these options.
+// Returns a scrubber that goes on from a checkpoint, with these options' budgets and
+// `whole_checks`.
 pub fn Scrubber.restore(
   bytes: [u8],
   mirror_number: Int,
@@ -318,6 +333,10 @@ fn Scrubber.start_pass(edit self) {
 
   @route.restart()
   @report.start_pass()
+}
+
+fn Scrubber.should_put_off_check(self, reads_left: Int) -> Bool {
+  @options.whole_checks and @checker.check is none and reads_left < @shape.disks
 }
 
 // Takes the smallest step of a pass, and returns whether that made a read.
@@ -519,7 +538,7 @@ internal spec fn Options.has_layout_of(self, other: Options) -> Bool {
   @segment_blocks == other.segment_blocks and @region_segments == other.region_segments
 }
 
-// Whether this is the original again, apart from its budgets, and a check that has to start over.
+// Whether this is the original again, apart from its options, and a check that has to start over.
 internal spec fn Scrubber.goes_on_from(self, original: Scrubber) -> Bool {
   @report == original.report
     and @is_paused == original.is_paused

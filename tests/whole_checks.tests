@@ -1,0 +1,189 @@
+// Turns on `whole_checks`, as a user would.
+import scrubber { Finding, Options, Scrubber, Spot, Tally, Tick }
+import scrubber/mirror { Mirror, Shape, Stamp }
+import scrubber/simulator { SimulatedMirror }
+
+const four_reads = Options { read_budget: 4, whole_checks: true }
+
+// Returns a mirror on which every block is allocated.
+fn full_mirror(blocks: Size, disks: Size = 3) -> SimulatedMirror {
+  var mirror = SimulatedMirror(Shape { disks, blocks, block_size: 4 })
+  write_every_block(edit mirror)
+  mirror
+}
+
+// Writes bytes that the block hasn't held before.
+fn write_anew(edit disks: SimulatedMirror, block: Size) {
+  disks.write(block, u32(disks.stamp(block)?.generation else 0).le_bytes())
+}
+
+fn write_every_block(edit disks: SimulatedMirror) {
+  for block in 0..disks.shape.blocks { write_anew(edit disks, block) }
+}
+
+// Returns the ticks that it takes to complete a pass. `between` comes before each.
+fn run_pass(
+  edit patrol: Scrubber,
+  edit disks: SimulatedMirror,
+  between: fn(edit SimulatedMirror),
+  foreground: Size = 0,
+) -> List<Tick> {
+  var ticks = List<Tick>()
+  while ticks.last()?.completed_pass != true {
+    expect ticks.size < 1000
+    between(edit disks)
+    ticks.push(with Mirror = edit disks { patrol.tick(foreground) })
+  }
+
+  ticks
+}
+
+fn do_nothing(edit _disks: SimulatedMirror) {}
+
+fn reads_of(ticks: [Tick]) -> List<Int> { ticks.map(tick => Int(tick.reads)) }
+
+// Returns all that the test has read so far.
+fn spots_read() -> List<Spot> {
+  Mirror.read.calls.map(call => Spot { disk: call.args.disk, block: call.args.block })
+}
+
+fn copies_of(blocks: [Size]) -> List<Spot> {
+  blocks.flat_map(block => List.filled_by(3, disk => Spot { disk, block }))
+}
+
+test "the option is off by default" { expect not Options {}.whole_checks }
+
+test "a tick leaves a read unused rather than split a check" {
+  (whole_checks, reads) = each<(Bool, List<Int>)>((true, [3, 3, 3, 3]), (false, [4, 4, 4]))
+  var disks = full_mirror(4), patrol = Scrubber(disks.shape, Options { ..four_reads, whole_checks })
+  expect reads_of(run_pass(edit patrol, edit disks, do_nothing)) == reads
+  expect spots_read() == copies_of([0, 1, 2, 3])
+  expect "{patrol.report}" == "4 of 4 blocks covered in 12 reads: 0 mended, 0 unmended, 0 lost"
+}
+
+test "writes between ticks hide a dead copy only if the option is off" {
+  whole_checks = each(true, false)
+  var disks = full_mirror(4), patrol = Scrubber(disks.shape, Options { ..four_reads, whole_checks })
+  disks.damage(2, 1, :dead)
+  findings = run_pass(edit patrol, edit disks, write_every_block).map(tick => tick.findings)
+  if whole_checks {
+    expect findings == [[], [:unmended(Spot { disk: 2, block: 1 })], [], []]
+    expect patrol.report.latest_pass == Tally { reads: 12, checked: 4, unmended: 1 }
+  } else {
+    expect findings == [[], [], [:unverified(1)], []]
+    expect patrol.report.latest_pass == Tally { reads: 15, checked: 5, overtaken: 2, unverified: 1 }
+  }
+}
+
+test "64 blocks that are written before every tick take 192 reads, where they took 255" {
+  (whole_checks, tally) = each(
+    (true, Tally { reads: 192, checked: 64 }),
+    (false, Tally { reads: 255, checked: 85, overtaken: 42, unverified: 21 }),
+  )
+
+  var disks = full_mirror(64)
+  var patrol = Scrubber(disks.shape, Options { ..four_reads, whole_checks })
+  for _ in 0..2 {
+    _ = run_pass(edit patrol, edit disks, write_every_block)
+    expect patrol.report.latest_pass == tally
+  }
+}
+
+test "foreground traffic comes out first, and unused reads are neither counted nor saved" {
+  var disks = full_mirror(1000), patrol = Scrubber(disks.shape, Options { whole_checks: true })
+  with Mirror = edit disks {
+    for (foreground, reads) in [(0, 255), (251, 3), (250, 6), (256, 0), (0, 255)] {
+      expect patrol.tick(foreground) == Tick { reads }
+    }
+  }
+
+  expect patrol.report.latest_pass == Tally { reads: 519, checked: 173 }
+}
+
+// A mirror on which a block is written just after its first copy is read, for so many checks.
+type WritesDuringCheck { disks: SimulatedMirror, writes_left: Size }
+
+WritesDuringCheck is Mirror {
+  fn first_allocated(edit self, start: Size, end: Size) -> Stamp? {
+    with Mirror = edit @disks { Mirror.first_allocated(start, end) }
+  }
+
+  fn read(edit self, disk: Size, block: Size, edit buffer: [u8]) -> Mirror.read {
+    answer = with Mirror = edit @disks { Mirror.read(disk, block, edit buffer) }
+    if disk == 0 and @writes_left > 0 {
+      @writes_left -= 1
+      write_anew(edit @disks, block)
+    }
+
+    answer
+  }
+
+  fn mend(self, _disk: Size, _stamp: Stamp, _bytes: [u8]) -> Mirror.mend {
+    panic("no copy is damaged")
+  }
+}
+
+test "a second check that doesn't fit comes in the next tick, and is still the second" {
+  writes = each(1, 2)
+  var racing = WritesDuringCheck { disks: full_mirror(1), writes_left: writes }
+  var patrol = Scrubber(racing.disks.shape, Options { read_budget: 5, whole_checks: true })
+  findings: List<Finding> = if writes == 2 { [:unverified(0)] } else { [] }
+  with Mirror = edit racing {
+    expect patrol.tick() == Tick { reads: 3 }
+    if each(false, true) {
+      patrol = Scrubber.restore(patrol.checkpoint(7), 7, patrol.shape, patrol.options)
+    }
+
+    expect patrol.tick() == Tick { reads: 3, findings, completed_pass: true }
+  }
+
+  expect patrol.report.latest_pass
+    == Tally { reads: 6, checked: 2, overtaken: writes, unverified: findings.size }
+}
+
+test "a restored scrubber has the option that it's given now" {
+  (whole_checks, reads, total) =
+    each<(Bool, List<Int>, Int)>((true, [3, 3, 3], 13), (false, [4, 4, 1], 12))
+  var disks = full_mirror(4)
+  var patrol = Scrubber(disks.shape, Options { ..four_reads, whole_checks: not whole_checks })
+  with Mirror = edit disks { _ = patrol.tick() }
+  saved = patrol.checkpoint(7)
+  patrol = Scrubber.restore(saved, 7, disks.shape, Options { ..four_reads, whole_checks })
+  expect reads_of(run_pass(edit patrol, edit disks, do_nothing)) == reads
+  expect spots_read().last_items(9) == copies_of([1, 2, 3])[..]
+  expect patrol.report.latest_pass == Tally { reads: total, checked: 4 }
+}
+
+test "a tick with too few reads left doesn't go on over free blocks" {
+  var disks = SimulatedMirror(Shape { disks: 3, blocks: 8, block_size: 4 })
+  disks.write(5, "data")
+  var patrol = Scrubber(disks.shape, four_reads)
+  expect run_pass(edit patrol, edit disks, do_nothing)
+    == [Tick { reads: 3 }, Tick { completed_pass: true }]
+}
+
+test "with one disk, the option changes nothing" {
+  var disks = full_mirror(10, disks: 1)
+  var patrol = Scrubber(disks.shape, Options { ..four_reads, whole_checks: each(true, false) })
+  expect reads_of(run_pass(edit patrol, edit disks, do_nothing)) == [4, 4, 2]
+}
+
+// Rule 6 in NOTES.md.
+test "a pass ends even if the budget or the traffic never leaves room for a whole check" {
+  (room, reads) = each<(Int, List<Int>)>((1, [1, 1, 1, 1, 1, 1]), (2, [2, 1, 2, 1]))
+  foreground = each(0, 254)
+  var disks = full_mirror(2)
+  var patrol = Scrubber(disks.shape, Options { read_budget: foreground + room, whole_checks: true })
+  disks.damage(0, 1, :unreadable)
+  expect reads_of(run_pass(edit patrol, edit disks, do_nothing, foreground)) == reads
+  expect "{patrol.report}" == "2 of 2 blocks covered in 6 reads: 1 mended, 0 unmended, 0 lost"
+}
+
+test "the tick after a short one finishes its check, and splits no other" {
+  (foreground, reads) = each((254, 1), (253, 1), (252, 4), (250, 4), (0, 256))
+  var disks = full_mirror(100), patrol = Scrubber(disks.shape, Options { whole_checks: true })
+  with Mirror = edit disks {
+    expect patrol.tick(foreground: 254) == Tick { reads: 2 }
+    expect patrol.tick(foreground) == Tick { reads }
+  }
+}
