@@ -34,8 +34,9 @@ fn progress_after(ticks: Int) -> Checkpoint {
 }
 
 // If these bytes are accepted, the pass has to end, and the one after it has to be a whole one.
-fn expect_harmless(forged: [u8]) {
-  var patrol = Scrubber.restore(forged, 7, shape, options) catch _ { return }
+fn expect_harmless(forged: [u8], whole_checks: Bool = false) {
+  given = Options { ..options, whole_checks }
+  var patrol = Scrubber.restore(forged, 7, shape, given) catch _ { return }
   var disks = damaged_mirror(), passes = 0, ticks = 0
   patrol.resume()
   while passes < 2 {
@@ -82,7 +83,7 @@ test "a forged place does no harm" (seed: u64) {
       }
     }
 
-    expect_harmless(forged.encode())
+    for whole_checks in [false, true] { expect_harmless(forged.encode(), whole_checks) }
   }
 }
 
@@ -177,5 +178,6 @@ test "a checkpoint that the first release took, in the middle of a search, still
     + "0f918cd710e70001010d00181b00871519ec19f82fd76f0f918cd710e70001010d00181b00000c14837a05f3"
     + "1fceb70402140084ee72019d9aa8c5b3400285241ff4615ed1c8d7fefb060306040440030102bc1f0bfb"
   saved = codec.from_hex(hex) else panic("it's hex")
-  expect Scrubber.restore(saved, 7, shape, options).checkpoint(7) == checkpoint_after(9)
+  given = Options { ..options, whole_checks: each(false, true) }
+  expect Scrubber.restore(saved, 7, shape, given).checkpoint(7) == checkpoint_after(9)
 }

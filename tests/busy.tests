@@ -176,13 +176,14 @@ BusyMirror is Mirror {
   }
 }
 
-// Goes on from a checkpoint, with new budgets. While the program is down, something else may repair
-// the block that it was on.
+// Goes on from a checkpoint, with new budgets and either choice of `whole_checks`. While the
+// program is down, something else may repair the block that it was on.
 fn restart(edit patrol: Scrubber, edit busy: BusyMirror) {
   options = Options {
     ..patrol.options,
     read_budget: 1 + busy.rng.below(8),
     skip_budget: 1 + busy.rng.below(4),
+    whole_checks: busy.rng.chance(0.5),
   }
 
   restored = Scrubber.restore(patrol.checkpoint(7), 7, patrol.shape, options)
@@ -230,6 +231,11 @@ fn checked_tick(edit patrol: Scrubber, edit busy: BusyMirror) -> Bool {
   expect busy.reads == tick.reads
   expect busy.reads <= if patrol.is_paused { 0 } else { max(budget - foreground, 0) }
 
+  // With whole checks, only a tick that's too short for one leaves one half done.
+  if patrol.options.whole_checks and not patrol.is_paused and busy.is_mid_block {
+    expect budget - foreground < patrol.shape.disks
+  }
+
   // Rules 5 and 8. The tick reports just what happened, and leaves no damage that it read
   // unanswered, except in a block that it's still reading.
   expect tick.findings == busy.due
@@ -266,6 +272,7 @@ test "the rules hold whatever the mirror's other users do" (seed: u64) {
     skip_budget: 1 + rng.below(4),
     segment_blocks: 1 + rng.below(4),
     region_segments: 1 << rng.below(3),
+    whole_checks: each(false, true),
   })
 
   busyness = 0.6 * rng.float()

@@ -75,7 +75,7 @@ test "each pass finds what a plain scrub does, and leaves the same bytes" (seed:
   }
 }
 
-test "pauses and foreground traffic change nothing but when a pass does its work" (seed: u64) {
+test "pauses, traffic and whole checks change nothing but when a pass does its work" (seed: u64) {
   var rng = random.new(seed)
   shape = Shape { disks: 1 + rng.below(6), blocks: rng.below(60), block_size: 4 }
   var disks = SimulatedMirror(shape)
@@ -92,7 +92,8 @@ test "pauses and foreground traffic change nothing but when a pass does its work
   var quiet = Scrubber(shape, Options { ..options, read_budget: 1 << 56, skip_budget: 1 << 56 })
   (whole, expected_reads) = with Mirror = edit quiet_disks { (quiet.tick(), spots_read()) }
 
-  var patrol = Scrubber(shape, options), findings = List<Finding>()
+  var patrol = Scrubber(shape, Options { ..options, whole_checks: each(false, true) })
+  var findings = List<Finding>()
   with Mirror = edit disks {
     while patrol.report.completed_passes == 0 {
       if rng.chance(0.3) { patrol.pause() } else if rng.chance(0.7) { patrol.resume() }
@@ -137,7 +138,8 @@ test "restarts and crashes change nothing but how much a pass has to read again"
           with Mirror = edit lost_disks { _ = patrol.tick() }
         }
 
-        patrol = Scrubber.restore(saved, 7, shape, options)
+        whole_checks = rng.chance(0.5)
+        patrol = Scrubber.restore(saved, 7, shape, Options { ..options, whole_checks })
         reads.truncate(reads.size - reads.size % shape.disks)
       }
 
@@ -150,6 +152,42 @@ test "restarts and crashes change nothing but how much a pass has to read again"
     expect patrol.report.covered_blocks == shape.blocks
     expect Tally { ..patrol.report.latest_pass, reads: reads.size } == quiet.report.latest_pass
   }
+}
+
+test "with whole checks, writes between ticks hide no dead copy and cost no reads" (seed: u64) {
+  var rng = random.new(seed)
+  shape = Shape { disks: 1 + rng.below(6), blocks: rng.below(40), block_size: 4 }
+  var disks = SimulatedMirror(shape), written = List<Size>()
+  for block in 0..shape.blocks {
+    if rng.chance(0.8) { written.push(block) }
+    for disk in 0..shape.disks {
+      if rng.chance(0.1) { disks.damage(disk, block, :dead) }
+    }
+  }
+
+  for block in written { disks.write(block, "data") }
+  options = Options {
+    read_budget: shape.disks + rng.below(12),
+    skip_budget: 1 + rng.below(4),
+    segment_blocks: 1 + rng.below(5),
+    region_segments: 1 << rng.below(3),
+  }
+
+  var quiet = Scrubber(shape, Options { ..options, read_budget: 1 << 56, skip_budget: 1 << 56 })
+  whole = with Mirror = edit disks { quiet.tick() }
+
+  var patrol = Scrubber(shape, Options { ..options, whole_checks: true })
+  var findings = List<Finding>()
+  while patrol.report.completed_passes == 0 {
+    for block in written { disks.write(block, rng.bytes(4)) }
+
+    // Traffic leaves either room for a check or no reads at all.
+    room = if rng.chance(0.2) { 0 } else { shape.disks + rng.below(12) }
+    tick = with Mirror = edit disks { patrol.tick(max(options.read_budget - room, 0)) }
+    findings.extend(tick.findings)
+  }
+
+  expect findings == whole.findings and patrol.report == quiet.report
 }
 
 // Returns all that the test has read so far, on either mirror.
