@@ -1,13 +1,13 @@
-// Runs whole passes at full size with the default options, and prints how long they take.
-import scrubber { Finding, Report, Scrubber, Spot, Tally }
+// Runs whole passes at full size with the default budgets, and prints how long they take.
+import scrubber { Finding, Options, Report, Scrubber, Spot, Tally }
 import scrubber/mirror { Mirror, Shape, Stamp, checksum }
 import scrubber/simulator { SimulatedMirror }
 
 const block_size = 4096
 
 // Runs one pass, and panics if it breaks the budget or misses a part of the mirror.
-fn timed_pass(name: Str, shape: Shape) -> Tally {
-  var patrol = Scrubber(shape), ticks = 0, longest = 0s
+fn timed_pass(name: Str, shape: Shape, options: Options = Options {}) -> Tally {
+  var patrol = Scrubber(shape, options), ticks = 0, longest = 0s
   start = Clock.monotonic()
   while patrol.report.completed_passes == 0 {
     tick_start = Clock.monotonic()
@@ -67,6 +67,21 @@ fn scrub_sparse_disks() {
   }
 }
 
+// A budget of 4 leaves a read unused after each check, and a budget of 2 has room for none.
+fn scrub_with_whole_checks() {
+  shape = Shape { disks: 3, blocks: 1 << 32, block_size }
+  disks = SparseMirror { spacing: 50_021, zeros_checksum: checksum([u8(0); block_size]) }
+  allocated = shape.blocks.ceil_div(disks.spacing)
+  for read_budget in [4, 2] {
+    name = "3 x 16 TiB, sparse, one disk dead, whole checks, {read_budget} reads a tick"
+    options = Options { read_budget, whole_checks: true }
+    tally = with Mirror = disks { timed_pass(name, shape, options) }
+    if tally != (Tally { reads: 3 * allocated, checked: allocated, unmended: allocated }) {
+      panic("a block was missed, or reported twice")
+    }
+  }
+}
+
 // Runs one pass. If `restarts`, it goes on from a checkpoint after every 1,000 ticks, and at the
 // end.
 fn restarted_pass(shape: Shape, restarts: Bool) -> (List<Finding>, Report) {
@@ -120,6 +135,7 @@ fn restart_sparse_disks() {
 fn main() {
   scrub_full_disks()
   scrub_sparse_disks()
+  scrub_with_whole_checks()
   restart_full_disks()
   restart_sparse_disks()
 }
