@@ -215,8 +215,7 @@ pub fn Scrubber.tick(edit self, foreground: Size = 0) -> Tick uses mirror.Mirror
         and every finding in tick.findings { @checker.has_tried_twice(old @checker, finding) }
     }
 
-    // A tick's first check is never put off, or short ticks could hold up the pass for good.
-    if tick.reads > 0 and @should_put_off_check(allowance - tick.reads) { break }
+    if @options.whole_checks and @should_put_off_check(tick.reads, allowance) { break }
     if @step(edit tick.findings) { tick.reads += 1 } else { skips += 1 }
   }
 
@@ -335,8 +334,10 @@ fn Scrubber.start_pass(edit self) {
   @report.start_pass()
 }
 
-fn Scrubber.should_put_off_check(self, reads_left: Int) -> Bool {
-  @options.whole_checks and @checker.check is none and reads_left < @shape.disks
+// Whether a tick is between checks, with no room for another. Its first is never put off, or short
+// ticks could hold up the pass for good.
+fn Scrubber.should_put_off_check(self, reads: Size, allowance: Int) -> Bool {
+  @checker.check is none and reads > 0 and allowance - reads < @shape.disks
 }
 
 // Takes the smallest step of a pass, and returns whether that made a read.
