@@ -168,6 +168,8 @@ spec fn Checker.suspects(self, disk: Size, stamp: Stamp) -> Bool {
   @check is some(check) and check.stamp == stamp and @bad_disks.has(disk)
 }
 
+internal spec fn Checker.copies_read(self) -> Int { @check?.next_disk else 0 }
+
 internal spec fn Checker.suspects_nothing(self) -> Bool { @check is none or @bad_disks.is_empty() }
 
 // Whether a copy was bad when it was read, either since this state or in the check that it was in.

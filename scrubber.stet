@@ -184,6 +184,17 @@ pub fn Scrubber.tick(edit self, foreground: Size = 0) -> Tick uses mirror.Mirror
         and @checker.check is none)
   }
 
+  // With whole checks, a tick only leaves a check half done if it had too few reads for one, and
+  // gave them all to that check.
+  spec may_read = not old @is_paused and foreground < old @options.read_budget
+  claim if @options.whole_checks and may_read and @checker.check is not none {
+    unused == 0 and @checker.copies_read() == (old @checker).copies_read() + result.reads
+  }
+
+  // So after a tick that has room for a check, there's none for a write to spoil.
+  spec has_room = old @options.read_budget - foreground >= old @shape.disks
+  claim if @options.whole_checks and may_read and has_room { @checker.check is none }
+
   // A tick that may read gets nearer to the end of the pass, and any other changes nothing.
   claim terminates
   claim @is_paused == old @is_paused
@@ -198,7 +209,10 @@ pub fn Scrubber.tick(edit self, foreground: Size = 0) -> Tick uses mirror.Mirror
   if @is_paused or allowance <= 0 { return tick }
   if @route.is_finished() { @start_pass() }
 
-  while tick.reads < allowance and skips < @options.skip_budget and not @route.is_finished() {
+  while tick.reads < allowance
+      and skips < @options.skip_budget
+      and not @route.is_finished()
+      and not @puts_off_check(tick.reads, allowance) {
     decreases (allowance - tick.reads) + (@options.skip_budget - skips)
     invariant @has_skipped_nothing_since(old self)
     invariant @checker.has_dropped_nothing_since(old @checker, tick.findings)
@@ -208,6 +222,13 @@ pub fn Scrubber.tick(edit self, foreground: Size = 0) -> Tick uses mirror.Mirror
       or @route.is_finished()
       or @is_further_than(old self)
     invariant Scrubber.step.calls.size == tick.reads + skips
+    invariant if tick.reads == 0 { @checker.copies_read() == (old @checker).copies_read() }
+    invariant if @checker.check is not none { skips < @options.skip_budget }
+    invariant if @options.whole_checks and @checker.check is not none {
+      @checker.copies_read() + (allowance - tick.reads) >= @shape.disks
+        or @checker.copies_read() == (old @checker).copies_read() + tick.reads
+    }
+
     invariant every finding in tick.findings { (old @checker).is_true(finding) }
     invariant if (old self).is_in_place() {
       @has_followed_up_since(old self, tick.findings)
@@ -215,7 +236,6 @@ pub fn Scrubber.tick(edit self, foreground: Size = 0) -> Tick uses mirror.Mirror
         and every finding in tick.findings { @checker.has_tried_twice(old @checker, finding) }
     }
 
-    if @options.whole_checks and @should_put_off_check(tick.reads, allowance) { break }
     if @step(edit tick.findings) { tick.reads += 1 } else { skips += 1 }
   }
 
@@ -334,10 +354,13 @@ fn Scrubber.start_pass(edit self) {
   @report.start_pass()
 }
 
-// Whether a tick is between checks, with no room for another. Its first is never put off, or short
-// ticks could hold up the pass for good.
-fn Scrubber.should_put_off_check(self, reads: Size, allowance: Int) -> Bool {
-  @checker.check is none and reads > 0 and allowance - reads < @shape.disks
+// Whether a tick leaves its next check for later, since it has no room for all of it. Its first is
+// never put off, or short ticks could hold up the pass for good.
+fn Scrubber.puts_off_check(self, reads: Size, allowance: Int) -> Bool {
+  @options.whole_checks
+    and @checker.check is none
+    and reads > 0
+    and allowance - reads < @shape.disks
 }
 
 // Takes the smallest step of a pass, and returns whether that made a read.
@@ -361,6 +384,8 @@ fn Scrubber.step(edit self, edit findings: List<Finding>) -> Bool {
   claim (old findings).is_prefix_of(findings)
   claim @route.is_finished() or @is_further_than(old self)
   claim if @checker.check is some(check) { (old @checker).was_given(check.stamp) }
+  claim if not result { old @checker.check is none and @checker.check is none }
+  claim @checker.check is none or @checker.copies_read() == (old @checker).copies_read() + 1
 
   if @checker.check is none { @find_block() }
   has_block = @checker.check is not none
