@@ -38,6 +38,15 @@ mended block 700 on disk 1
 
 For a demo that draws a whole pass, build demo/main.stet with `stet build demo/main.stet -o tmp/demo`, and run tmp/demo.
 
+## Keeping a block's check within one tick
+By default, a tick uses all its reads, so it may stop between two copies of a block. If that block is written before the next tick, its check is spoiled. With `Options { whole_checks: true }`, a tick ends as soon as it has fewer reads left than the mirror has disks, so it reads all the copies of a block together.
+
+**Turn it on if your writes come between ticks,** and the report shows overtaken checks or unverified blocks. Take three disks, a read budget of 4, and 64 blocks that are all written before every tick. Without the option, a pass makes 255 reads and leaves 21 blocks unverified. With it, a pass makes 192 and verifies them all.
+
+- **A pass may take more ticks.** The reads that a tick leaves aren't counted, and aren't saved for later. On a mirror that nobody else changes, a pass makes the same reads in the same order, and gives the same findings and report.
+- **Leave each tick a read for every disk, or none.** If `read_budget` less `foreground` is more than 0 but less than the number of disks, the tick still works on one check, and may leave it half done. Otherwise a run of such ticks could hold up the pass for good. If you'd rather have the pass wait, skip that tick.
+- **A write during a tick can still overtake a check.** If the second check doesn't fit, it comes first in the next tick, and is still the second.
+
 ## Carrying a pass across a restart
 Between any two ticks, `checkpoint` gives you bytes to store, and `Scrubber.restore` goes on from them. Neither touches the mirror. Each run of this program takes the same pass a little further.
 
@@ -78,13 +87,13 @@ fn main() {
 
 - **Change the mirror's number when a disk is replaced.** The old checkpoint is then refused. Otherwise the pass would count blocks as covered that it never read on the new disk.
 - **Deal with a tick's findings before you store a later checkpoint,** which won't tell you of them again. After a crash, the report goes back to what it was at the checkpoint, and the work since is done again. But a search isn't repeated if the damage that started it has been mended, so what it had found in segments that were already covered waits for the next pass.
-- **A restored scrubber** has the same report, coverage, pause, place and search, and the read and skip budgets that you give now.
+- **A restored scrubber** has the same report, coverage, pause, place and search, and the read and skip budgets and the `whole_checks` that you give now.
 - **A check that had read only some copies starts over,** as the same first or second check. So if restarts always come before a check ends, they hold up the pass.
 - **A refusal** is the first of these that applies: `:damaged` if the bytes aren't a checkpoint, `:another_mirror` if the number or the shape differs, and `:another_layout` if `segment_blocks` or `region_segments` does.
 - **A checkpoint** takes at most 512 bytes plus two bits for each region, and holds no block's contents. Its checksum catches accidents, but forged bytes can misstate progress.
 
 ## How it works
-- **It's polite.** A tick reads at most `read_budget` copies, less the `foreground` traffic that you tell it of. It can stop between two copies of a block, so even one spare read makes progress. `pause` and `resume` keep its place.
+- **It's polite.** A tick reads at most `read_budget` copies, less the `foreground` traffic that you tell it of. It can stop between two copies of a block, so even one spare read makes progress. With `whole_checks`, only a tick that's too short for any check stops there. `pause` and `resume` keep its place.
 - **It samples far and wide first.** Blocks are grouped into segments, and segments into regions. A pass checks one segment of every region before a second of any, and goes from coarse to fine, as in 0, 4, 2, 6, 1, 5, 3, 7.
 - **It searches around damage.** It then works outward from the bad segment until it has checked that region and the two beside it, and follows any more damage that it meets.
 - **It's small.** It keeps two bits for each region, and two block buffers. With the default options and 4 KiB blocks, a segment is 1 MiB, a region is 128 MiB, and the bits for 16 TiB take 32 KiB.
@@ -103,7 +112,8 @@ Provide the three operations of the port in mirror.stet, as simulator.stet does.
 
 ## What's proved
 With any mirror, whatever it answers:
-- **The budget.** A tick never makes more reads than foreground traffic has left of the budget that you chose. It only makes fewer if it completes a pass or uses up its `skip_budget`.
+- **The budget.** A tick never makes more reads than foreground traffic has left of the budget that you chose. It only makes fewer if it completes a pass or uses up its `skip_budget`, or if `whole_checks` is on and it has made some reads, is between checks and has fewer left than there are disks.
+- **Whole checks.** With that option on, a tick that may read only leaves a check half done if it started with fewer reads than there are disks, and gave them all to that check. So one that starts with a read for every disk leaves no check under way for a later write to spoil.
 - **Pauses.** If no reads are left, or the scrubber is paused, a tick changes nothing and doesn't touch the mirror. `pause` and `resume` change nothing but `is_paused`.
 - **What's written.** A copy is only mended if it failed its check, and only with bytes that pass the block's checksum. The mend carries the stamp that the check began with, which the mirror has just confirmed.
 - **Coverage.** A completed pass has asked to read every copy of every block, apart from blocks that the mirror said were free during that pass, whatever ticks and pauses it took (proved.stet).
@@ -113,7 +123,7 @@ With any mirror, whatever it answers:
 - **It takes two.** A block is only called unverified if two checks of it in a row were overtaken.
 - **The count of unverified blocks** goes up in each tick by the number of those findings, for the latest pass and for all passes. A new pass starts its own count from 0.
 - **Findings are true.** A copy is only called mended or unmended if the mirror said so. A block is only called lost if every copy failed under one stamp, which the mirror confirmed after the last read.
-- **A pass ends.** Every tick that may read brings it nearer to its end, so it can't go on forever (proved.stet). This assumes that the mirror's operations return, and doesn't rule out a panic.
+- **A pass ends.** Every tick that may read brings it nearer to its end, with `whole_checks` on or off, so it can't go on forever (proved.stet). This assumes that the mirror's operations return, and doesn't rule out a panic.
 
 Of checkpoints, with any mirror:
 - **A restore gives the scrubber back.** A checkpoint's bytes restore to the same report, pause, coverage, place and search, with the options that you give. Only a check that was under way starts over, and a second check is still the second.
@@ -142,7 +152,8 @@ Of the two together (sharing.stet):
 
 ## What's only tested
 - The report's other numbers, its text and what `has_covered` says, the order of a tick's findings, and that nothing is reported twice, except by the second check of an overtaken block, or as unverified by a search that comes back to it. tests/busy.tests checks all but the text, and the rules above, after every tick, while writes, frees and damage come between any two of the scrubber's calls, and restarts between ticks.
-- That a pass leaves the same bytes as a plain scrub, and makes the same reads however it's paused or crowded out. And that restarts and crashes change nothing but what has to be read again (tests/plain.tests).
+- That a pass leaves the same bytes as a plain scrub, and makes the same reads however it's paused or crowded out, with `whole_checks` on or off. And that restarts and crashes change nothing but what has to be read again (tests/plain.tests).
+- That with whole checks, and room for one in each tick that may read, writes between ticks hide no dead copy and cost no reads (tests/plain.tests). And that a tick with too few reads left doesn't go on over free blocks (tests/whole_checks.tests).
 - A checkpoint's size, that damaged bytes are refused, and that forged ones cause no panic in a later tick (checkpoint.tests and tests/restarts.tests).
 - The order of the patrol and the search, that damage starts a search and a mismatch that a write may explain doesn't, even if it leaves its block unverified, that a pass makes at most three visits to a segment, and the memory that it takes.
 
