@@ -111,26 +111,28 @@ Provide the three operations of the port in mirror.stet, as simulator.stet does.
 - The operations can't wait as a task does, so real disks need blocking calls. `io.read` and `io.save` don't compile in them.
 
 ## What's proved
+A *check* reads every copy of one block, and tests each against the *stamp* that the block had when the check began, which is its checksum and generation. If a copy fails, and the block turns out to have been written or freed since, the check is *overtaken*. A tick is *active* if the scrubber isn't paused and foreground traffic leaves it at least one read.
+
 With any mirror, whatever it answers:
-- **The budget.** A tick never makes more reads than foreground traffic has left of the budget that you chose. It only makes fewer if it completes a pass or uses up its `skip_budget`, or if `whole_checks` is on and it has made some reads, is between checks and has fewer left than there are disks.
-- **Whole checks.** With that option on, a tick that may read only leaves a check half done if it started with fewer reads than there are disks, and gave them all to that check. So one that starts with a read for every disk leaves no check under way for a later write to spoil.
-- **Pauses.** If no reads are left, or the scrubber is paused, a tick changes nothing and doesn't touch the mirror. `pause` and `resume` change nothing but `is_paused`.
+- **The budget.** A tick never makes more reads than foreground traffic has left of the budget that you chose. An active tick uses them all, unless it completes a pass or uses up its `skip_budget`. With `whole_checks`, it may also stop after a check, once it has fewer reads left than there are disks.
+- **Whole checks.** With that option on, an active tick that starts with a read for every disk leaves no check half done. A shorter tick may, but only after giving that check all its reads.
+- **Pauses.** A tick that isn't active changes nothing, and doesn't touch the mirror. `pause` and `resume` change nothing but `is_paused`.
 - **What's written.** A copy is only mended if it failed its check, and only with bytes that pass the block's checksum. The mend carries the stamp that the check began with, which the mirror has just confirmed.
 - **Coverage.** A completed pass has asked to read every copy of every block, apart from blocks that the mirror said were free during that pass, whatever ticks and pauses it took (proved.stet).
 - **Damage is answered.** Each copy that a completed pass couldn't read, or that failed its checksum, is in the pass's findings as mended, unmended or part of a lost block. The exception is a block that the mirror showed to have been written or freed during the pass.
-- **A bad copy's block is named, however busy it is.** If a completed pass read such a copy, one of its findings names that block, unless after that read the copy passed a check or the mirror said that the block was free (proved.stet).
-- **An overtaken check is followed up.** A check only leaves a bad copy unreported if it ends as overtaken, and only ends so if the mirror shows a write or a free. The scrubber then either goes back to that block or names it as unverified.
+- **A failed copy's block is named, however busy it is.** If a copy failed in a completed pass, one of the pass's findings names that block, unless the copy passed a later check or the mirror later said that the block was free (proved.stet).
+- **An overtaken check is followed up.** A check that ends reports every copy that failed, unless the mirror shows that it was overtaken. The scrubber then either goes back to that block or names it as unverified.
 - **It takes two.** A block is only called unverified if two checks of it in a row were overtaken.
 - **The count of unverified blocks** goes up in each tick by the number of those findings, for the latest pass and for all passes. A new pass starts its own count from 0.
 - **Findings are true.** A copy is only called mended or unmended if the mirror said so. A block is only called lost if every copy failed under one stamp, which the mirror confirmed after the last read.
-- **A pass ends.** Every tick that may read brings it nearer to its end, with `whole_checks` on or off, so it can't go on forever (proved.stet). This assumes that the mirror's operations return, and doesn't rule out a panic.
+- **A pass ends.** Every active tick brings it nearer to its end, with `whole_checks` on or off, so it can't go on forever (proved.stet). This assumes that the mirror's operations return, and doesn't rule out a panic.
 
 Of checkpoints, with any mirror:
 - **A restore gives the scrubber back.** A checkpoint's bytes restore to the same report, pause, coverage, place and search, with the options that you give. Only a check that was under way starts over, and a second check is still the second.
 - **A scrubber's own checkpoint is only refused** for another mirror, or else for another layout, and always is for those. This assumes that its counts are from 0 to 2^62 - 1.
 - **Coverage holds across restarts and crashes.** A restored scrubber has covered just the blocks that the original had. A completed pass has asked to read every copy of every block that the mirror didn't call free, however often it went back to its latest checkpoint (proved.stet).
-- **So do the rules on damage, across restarts that lose no ticks.** A bad copy's block is named, as above, even if a restart cut its check short. Findings are true, and a copy is only mended if it failed, with bytes that pass its checksum (proved.stet).
-- **Any bytes are safe to try.** `checkpoint` and `restore` use no port and never panic. Whatever `restore` accepts, even if it was forged, is a scrubber for which all that's said above of a tick holds, as on the budget and what's written, and whose pass ends.
+- **A failed copy's block is still named after a restart that loses no ticks,** even if the restart cut its check short. Findings are true, and a copy is only mended if it failed, with bytes that pass its checksum (proved.stet).
+- **`checkpoint` and `restore` never panic, whatever the bytes,** and use no port. Even a scrubber that's restored from forged bytes keeps the rules on the budget and on what's written, and its pass ends.
 
 Of the simulated mirror:
 - No old stamp ever comes back. A write gives its block a new generation, and no operation changes another block's stamp. `damage` and `mend` change no stamp at all.
@@ -141,11 +143,16 @@ Of the two together (sharing.stet):
 - **A repair never lands on a newer write,** even if others write, free and damage blocks between any two of the scrubber's calls. If a mend changes anything, then nobody has written or freed the block since it got the stamp that the bad copy was tested against, and the bytes pass the checksum that the block has at that moment.
 
 ### Where the proofs stop
+- **Only a copy that fails is followed up.** If a write comes in the middle of a check and a disk drops it, that disk's old bytes still pass. The pass then says nothing of the block, and the damage waits for the next pass (REVIEWS.md).
+- **Nothing limits how many blocks are left unverified.** If some ticks have fewer reads than there are disks, `whole_checks` can leave more unverified than having it off does, even every block in every pass (REVIEWS.md). To avoid that, skip those ticks.
+- **After a crash, it isn't proved that you're told again of damage** that was found since the checkpoint. What a search had found may wait for the next pass.
+- **Restarts can hold up a pass.** It's only proved to end once they stop.
+- **A forged checkpoint is taken at its word.** It can make a pass skip blocks and call them covered, or call a block unverified after one check.
 - With your own mirror, it's up to you that `mend` refuses an old stamp, and that `first_allocated` passes over no allocated block and never sees half a write.
 - Coverage is in two claims: the scrubber only skips what the mirror calls free, and the simulator only calls free what is. The two together are only tested.
-- The claims count overtaken checks, and not writes. That one write can't overtake two checks, and so never hides damage from a pass, is only tested. So is that a block gets no third check in a row.
+- The claims count overtaken checks, and not writes. That one write can't overtake two checks is only tested. So is that a block gets no third check in a row.
 - "Damage is answered" and the proof in sharing.stet are of a pass with no restarts. tests/busy.tests checks both with them.
-- After a restore, "It takes two" has the checkpoint's word for it that a block's first check was overtaken. That's proved of a scrubber's own checkpoint, but a forged one can get a block called unverified after one check.
+- A mended copy isn't read back until the next pass, so "mended" is only the mirror's word.
 - A good copy is one that passes CRC-32C, so damage that leaves the checksum the same isn't noticed.
 - The simulator's claims are in terms of `peek` and `stamp`. What each kind of damage does to its copy is only tested.
 - The proofs take std and bitset as correct.
@@ -153,8 +160,8 @@ Of the two together (sharing.stet):
 ## What's only tested
 - The report's other numbers, its text and what `has_covered` says, the order of a tick's findings, and that nothing is reported twice, except by the second check of an overtaken block, or as unverified by a search that comes back to it. tests/busy.tests checks all but the text, and the rules above, after every tick, while writes, frees and damage come between any two of the scrubber's calls, and restarts between ticks.
 - That a pass leaves the same bytes as a plain scrub, and makes the same reads however it's paused or crowded out, with `whole_checks` on or off. And that restarts and crashes change nothing but what has to be read again (tests/plain.tests).
-- That with whole checks, and room for one in each tick that may read, writes between ticks hide no dead copy and cost no reads (tests/plain.tests). And that a tick with too few reads left doesn't go on over free blocks (tests/whole_checks.tests).
-- A checkpoint's size, that damaged bytes are refused, and that forged ones cause no panic in a later tick (checkpoint.tests and tests/restarts.tests).
+- That with whole checks, and room for one in each active tick, writes between ticks hide no dead copy and cost no reads (tests/plain.tests). And that a tick with too few reads left doesn't go on over free blocks (tests/whole_checks.tests).
+- A checkpoint's size, that one from the first release still opens, that damaged bytes are refused, and that forged ones cause no panic in a later tick (checkpoint.tests and tests/restarts.tests).
 - The order of the patrol and the search, that damage starts a search and a mismatch that a write may explain doesn't, even if it leaves its block unverified, that a pass makes at most three visits to a segment, and the memory that it takes.
 
 ## What's checked at run time
