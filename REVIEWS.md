@@ -27,3 +27,27 @@ README.md or NOTES.md names each of these, and each was seen.
 - **Mends are outside the budget.** With six disks, five of them unreadable, a tick with a budget of 60 made 60 reads and 50 writes. Foreground writes do count against it. Should mends?
 
 Three more were seen, which the owner has already accepted: restarts that always split a check hold up the pass, a second scrubber can get a block called lost, and damage that keeps its CRC-32C is taken as good, and so is copied over a bad copy.
+
+## 2027-01-07, again, of 92eaf07
+The code hasn't changed since the review above, so its two bugs are still open. This one looked elsewhere, again from a program that adds the package:
+- What the blocks hold, including blocks with a checksum of their own, and checkpoints that are stored on the mirror. That found the bug below.
+- Three threads that write, free and damage a locked mirror while a fourth scrubs it, for 4 million ticks with restarts, half of them with `whole_checks`. No mend wrote old bytes, no block was called lost, and no tick broke its budget.
+- The order of the patrol and the search, against a separate model, on 30,000 mirrors with restarts and with damage that appears during a pass. Every visit matched, and no segment got more than three in a pass.
+- This version against those before the last two tickets, on 5,000 busy mirrors with `whole_checks` off. The ticks and reports were the same, and a pass was as fast. The checkpoints were byte for byte those of the last version.
+- Checkpoints that were joined, given a second checksum, nested 10 million deep, or made to claim huge lists. All were refused as damaged, in under 1 ms.
+- Damage in every first, second, third or fourth region of 2^32 blocks, in every third of 2^36, and in all of 2^28 blocks. Each bad copy was counted once, no tick took over 3 ms, and memory stayed under 15 MB.
+
+### Bugs
+**3. If a block ends in its own CRC-32C, an old version of it passes as good, and a mend copies that over a newer write.** All such blocks of one size have the same checksum, so this happens every time, and not once in 2^32. Storage formats often end a block that way, and so does this package's checkpoint.
+- **Input:** There are two disks with blocks of 8 bytes, and the options are the defaults. Write block 0 with `6f6c6421 9273ce47`, which is "old!" and its CRC-32C. Then write `6e657721 892cb90c`, which is "new!" and its own. The checksum of both is 0x48674bc7. Leave disk 0 with the old bytes, as if it had dropped the write, by flipping the bits that differ. Then run three passes of each case in the table. No write comes during a pass, so this isn't bug 2.
+- **Right answer:** It's what the scrubber gives if those blocks end in four zeros instead, as the table shows. SPEC.md says that a block is never overwritten over a newer write, and rule 2 in NOTES.md says that a repair never undoes one.
+- **What it did:** In the second case, it destroyed all that was left of the newer write, and called that a repair. In each case, the later passes reported "0 mended, 0 unmended, 0 lost".
+
+| Other damage | Right answer | What it did |
+|-|-|-|
+| None | It mends disk 0. | It gave no finding, and disk 0 kept the old bytes. |
+| The last bit of disk 1's copy is flipped. | It says "lost, block 0", and leaves disk 1's "new!" for recovery. | It said "mended, disk 1, block 0". Both disks now hold "old!". |
+| There's a third disk, whose copy is unreadable. | It mends disks 0 and 2 from disk 1. | It mended disk 2 with the old bytes, though it had just read the new ones on disk 1. |
+
+- **Also seen:** Blocks of 4 KiB do the same, and a copy that holds another such block's bytes passes too. So do two of the scrubber's own checkpoints, padded with zeros to 512 bytes. The 782 checkpoints of one pass had only 9 checksums between them.
+- **For the owner:** The old bytes do pass the checksum, so the proofs hold. README.md says that damage which keeps the checksum isn't noticed, and the review above took that as accepted. But that reads as a rare accident, and nothing warns that for some ordinary contents every dropped write is such damage. Should those blocks be protected, or ruled out in README.md?
