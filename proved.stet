@@ -1,8 +1,26 @@
 // This file is only here for its proof. It has no "pub module" line, so users can't import it.
 import crc
-import ./checker { Finding }
+import ./checker { Checker, Finding, Verdict }
 import ./mirror { Mirror, Stamp }
 import ./scrubber { Options, Scrubber }
+
+// Makes one whole check. A scrubber makes the same calls, however it spreads them over ticks.
+pub fn check_block(edit reader: Checker, stamp: Stamp) -> (Verdict, List<Finding>) {
+  // The block is only written once every copy has been read, and with bytes that every copy that
+  // passed agrees on.
+  claim before Mirror.mend(_, _, bytes) {
+    Mirror.read.calls.size == old reader.disks
+      and every Mirror.read(_, _, held) returned answer {
+        answer is :failed or crc.crc32c(0, held) != stamp.checksum or held == bytes
+      }
+  }
+
+  var findings = List<Finding>()
+  reader.start(stamp)
+  loop {
+    if reader.read_next(edit findings) is some(verdict) { return (verdict, findings) }
+  }
+}
 
 pub type Call = tick(Size) | pause | resume
 

@@ -135,6 +135,9 @@ pub fn Scrubber.tick(edit self, foreground: Size = 0) -> Tick uses mirror.Mirror
   claim if @checker.check is some(check) { (old @checker).was_given(check.stamp) }
   claim before Mirror.mend(disk, stamp, _) { (old @checker).has_met_damage(disk, stamp) }
 
+  // Only a check writes, so what proved.stet says of a check's mends is true of them all.
+  claim never uses Mirror.mend except [Checker.read_next]
+
   // A pass only gets past a copy by reading it, or by being told that its block is free, and it's
   // only complete once it's past them all.
   claim every block in 0..@shape.blocks {

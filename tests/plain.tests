@@ -4,19 +4,26 @@ import random
 import scrubber { Finding, Options, Scrubber, Spot, Tally }
 import scrubber/mirror { Mirror, Shape }
 import scrubber/simulator { Damage, SimulatedMirror }
+import ./helpers { leave_with, with_own_checksum }
 
 data Copy { bytes: List<u8>?, is_dead: Bool }
-data Block { written: List<u8>?, copies: List<Copy> }
+
+// `versions` has what was written to the block, or nothing if it's free. No checksum can tell them
+// apart.
+data Block { versions: List<List<u8>>, copies: List<Copy> }
 
 fn plain_scrub(edit blocks: [Block]) -> List<Finding> {
   var findings = List<Finding>()
   for block in 0..blocks.size {
-    written = blocks[block].written else continue
-    if blocks[block].copies.all(each => each.bytes != written) {
+    Block { versions, copies } = blocks[block]
+    if versions.is_empty() { continue }
+    held = versions.filter(version => copies.any(each => each.bytes == version))
+    written = held.first() else {
       findings.push(:lost(block))
       continue
     }
 
+    if held.any(version => version != written) { continue }
     for disk in 0..blocks[block].copies.size {
       if blocks[block].copies[disk].is_dead {
         findings.push(:unmended(Spot { disk, block }))
@@ -30,22 +37,33 @@ fn plain_scrub(edit blocks: [Block]) -> List<Finding> {
   findings
 }
 
-// Writes most blocks, frees a few again, and damages some of the copies.
+// Writes most blocks, frees a few again, and damages some of the copies. Some blocks end in their
+// own checksum, and a disk may have dropped their later writes.
 fn fill(edit disks: SimulatedMirror, edit rng: random.Rng) -> List<Block> {
   damage_rate = rng.float() * rng.float()
   List.filled_by(disks.shape.blocks, block => {
-    bytes = rng.bytes(disks.shape.block_size)
-    disks.write(block, bytes)
+    size = disks.shape.block_size
+    versions = if size > 4 and rng.chance(0.3) {
+      List.filled_by(3, _ => with_own_checksum(rng.bytes(size - 4)))
+    } else {
+      List.filled(1, rng.bytes(size))
+    }
+
+    for bytes in versions { disks.write(block, bytes) }
     is_free = rng.chance(0.3)
     if is_free { disks.free(block) }
     copies = List.filled_by(disks.shape.disks, disk => {
-      kinds: List<Damage> = [:flipped(rng.below(8 * bytes.size)), :unreadable, :dead]
+      if rng.chance(0.4) {
+        leave_with(edit disks, disk, block, versions[rng.below(versions.size)])
+      }
+
+      kinds: List<Damage> = [:flipped(rng.below(8 * size)), :unreadable, :dead]
       damage = if rng.chance(damage_rate) { rng.choice(kinds) } else { none }
       if damage is some(kind) { disks.damage(disk, block, kind) }
       Copy { bytes: disks.peek(disk, block).map(held => copy held), is_dead: damage is some(:dead) }
     })
 
-    Block { written: if is_free { none } else { bytes }, copies }
+    Block { versions: if is_free { [] } else { versions }, copies }
   })
 }
 
@@ -77,7 +95,7 @@ test "each pass finds what a plain scrub does, and leaves the same bytes" (seed:
 
 test "pauses, traffic and whole checks change nothing but when a pass does its work" (seed: u64) {
   var rng = random.new(seed)
-  shape = Shape { disks: 1 + rng.below(6), blocks: rng.below(60), block_size: 4 }
+  shape = Shape { disks: 1 + rng.below(6), blocks: rng.below(60), block_size: 8 }
   var disks = SimulatedMirror(shape)
   _ = fill(edit disks, edit rng)
   options = Options {
@@ -108,7 +126,7 @@ test "pauses, traffic and whole checks change nothing but when a pass does its w
 
 test "restarts and crashes change nothing but how much a pass has to read again" (seed: u64) {
   var rng = random.new(seed)
-  shape = Shape { disks: 1 + rng.below(4), blocks: rng.below(60), block_size: 4 }
+  shape = Shape { disks: 1 + rng.below(4), blocks: rng.below(60), block_size: 8 }
   var disks = SimulatedMirror(shape)
   _ = fill(edit disks, edit rng)
   options = Options {
