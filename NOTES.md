@@ -6,20 +6,23 @@
 ## Rules that must always hold
 They hold across restarts too. After a crash, the pass is the work up to its checkpoint and the work since the restore.
 1. My block is only ever overwritten with bytes that pass its checksum.
-2. A repair never undoes a newer write of mine.
+2. A repair never undoes a newer write of mine, unless the only copies that pass the checksum are old, which nothing can tell.
 3. When a pass is reported complete, every copy of every block that stayed allocated from its start to its end was read, however often the pass was paused or restarted.
 4. A tick never reads more than my traffic has left of its budget.
-5. Damage that the scrubber reads is mended if a good copy exists, and I'm told if it can't be, or which block writes kept from being verified. A healthy block is never called lost, so long as nothing else repairs the mirror during the pass, except while the program is down, and the mirror does any retrying of reads.
+5. Damage that the scrubber reads is mended if a good copy exists and the block isn't in conflict, and I'm told if it can't be, or which block writes kept from being verified. A healthy block is never called lost, so long as nothing else repairs the mirror during the pass, except while the program is down, and the mirror does any retrying of reads.
 6. Every pass ends if it's given reads, however bad the disks are. Only restarts that always come before a check ends may hold it up.
 7. If a completed pass read a bad copy, one of its findings names that block, unless the copy passed a later check or the block was freed.
 8. A block is only called unverified if a write or a free overtook each of two checks in a row.
 9. A restored scrubber never counts a block as covered that the original hadn't covered.
 10. No bytes that I restore from cause a panic, then or in a later tick, or a pass that never ends.
+11. A check that reads two different copies which both pass never writes to that block. A block is only called in conflict if that happened with no write in between.
 
 ## Other rules
 - A copy that can't be read counts as damaged, like one that fails its checksum, even if another try would have worked. Any retrying is the mirror's job.
 - Nothing else may repair the mirror during a pass, except while the program is down, between a checkpoint and its restore.
 - A lost block's copies are left as they are, for whoever tries to recover them.
+- A check that isn't overtaken, and reads two different copies which both pass, gives a `conflict` finding and no other. No winner is picked, even by majority. Every copy is left as it is, and the block is searched around.
+- The report counts conflicts for the latest pass and for all passes. If the latest has any, its text ends with them, as in ", 1 in conflict", after any unverified blocks.
 - Mends don't count against the read budget, and a mended copy isn't read back until the next pass.
 - Budget that a tick doesn't use isn't saved for later.
 - With `whole_checks` on, a tick ends as soon as it's between two checks with fewer reads left than the mirror has disks, even if the pass has only free blocks to go. The reads that it leaves aren't counted. The option is off by default.

@@ -24,6 +24,7 @@ fn main() {
         :unmended(spot) => Console.print("can't write block {spot.block} on disk {spot.disk}")
         :lost(block) => Console.print("block {block} has no good copy")
         :unverified(block) => Console.print("block {block} was too busy to verify")
+        :conflict(block) => Console.print("block {block} has copies that pass but differ")
       }
     }
   }
@@ -97,7 +98,8 @@ fn main() {
 - **It samples far and wide first.** Blocks are grouped into segments, and segments into regions. A pass checks one segment of every region before a second of any, and goes from coarse to fine, as in 0, 4, 2, 6, 1, 5, 3, 7.
 - **It searches around damage.** It then works outward from the bad segment until it has checked that region and the two beside it, and follows any more damage that it meets.
 - **It's small.** It keeps two bits for each region, and two block buffers. With the default options and 4 KiB blocks, a segment is 1 MiB, a region is 128 MiB, and the bits for 16 TiB take 32 KiB.
-- **It reports.** Each tick returns its repairs, losses and unverified blocks, in the order in which they happened. `report` has the coverage and the counts, and `has_covered(block)` says where the pass has been.
+- **It reports.** Each tick returns its repairs, losses, conflicts and unverified blocks, in the order in which they happened. `report` has the coverage and the counts, and `has_covered(block)` says where the pass has been.
+- **It doesn't guess.** If two copies pass the checksum but differ, it gives a `conflict` finding, leaves every copy as it is and searches around the block. It picks no winner, even by majority. Each pass names the block until you write it again.
 - **It allows for writes.** If a write spoils a block's check, the block is checked again. If that happens twice, the pass moves on, and the tick names the block in an `unverified` finding, which the report counts. The block may be healthy. But if the same one keeps being named, it may have no good copy, so hold off its writes until a pass has checked it.
 
 The options are described at the top of scrubber.stet.

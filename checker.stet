@@ -8,6 +8,7 @@ pub type Finding =
   | unmended(Spot)    // A good copy exists, but this bad one couldn't be written.
   | lost(Size)        // No copy of this block is good, so all were left as they are.
   | unverified(Size)  // Two checks in a row of this block were overtaken. It may or may not be bad.
+  | conflict(Size)    // Two copies of this block pass but differ, so all were left as they are.
 
 pub data Spot { disk: Size, block: Size }
 
@@ -34,6 +35,9 @@ pub type Checker {
   has_good: Bool = false,
   spare: List<u8>,
 
+  // Whether a later copy has passed too, with other bytes. Nothing can tell which are the newer.
+  has_conflict: Bool = false,
+
   // Each check that has ended, oldest first, as its block if it was overtaken and otherwise none.
   // Only proofs have this, so it takes no memory.
   endings: ProofOnly<List<Size?>> = proof_only([]),
@@ -59,6 +63,7 @@ pub fn Checker.start(edit self, stamp: Stamp) {
   @check = Check { stamp }
   @bad_disks.clear()
   @has_good = false
+  @has_conflict = false
 }
 
 // Makes exactly one read. After the block's last copy, it mends what it can and gives its verdict.
@@ -108,6 +113,7 @@ pub fn Checker.read_next(edit self, edit findings: List<Finding>) -> Verdict? {
     read_passes(disk, stamp, edit @good)
   }
 
+  if passes and @has_good and @spare != @good { @has_conflict = true }
   if passes { @has_good = true } else { @bad_disks.push(disk) }
   if disk + 1 < @disks {
     @check = Check { stamp, next_disk: disk + 1 }
@@ -118,7 +124,8 @@ pub fn Checker.read_next(edit self, edit findings: List<Finding>) -> Verdict? {
   prove if @has_good { crc.crc32c(0, @good) == stamp.checksum }
 
   @check = none
-  verdict = if @bad_disks.is_empty() { Verdict.healthy } else { @settle(stamp, edit findings) }
+  is_sound = @bad_disks.is_empty() and not @has_conflict
+  verdict = if is_sound { Verdict.healthy } else { @settle(stamp, edit findings) }
   @endings = proof_only(@endings + [ending(stamp, verdict)])
   verdict
 }
@@ -145,8 +152,8 @@ fn Checker.settle(self, stamp: Stamp, edit findings: List<Finding>) -> Verdict {
 
   // Without this, a write in the middle of the check would look like damage, or even a loss.
   if Mirror.first_allocated(block, block + 1) != stamp { return :overtaken }
-  if not @has_good {
-    findings.push(:lost(block))
+  if @has_conflict or not @has_good {
+    findings.push(if @has_conflict { :conflict(block) } else { :lost(block) })
     return :damaged
   }
 
@@ -177,6 +184,39 @@ internal spec fn Checker.has_met_damage(self, disk: Size, stamp: Stamp) -> Bool 
   @suspects(disk, stamp) or read_passes(disk, stamp, _) returned false
 }
 
+// Whether a copy with these bytes has passed, either since this state or as the first to pass in
+// the check that it was in.
+spec fn Checker.has_met_copy(self, stamp: Stamp, bytes: [u8]) -> Bool {
+  (@check?.stamp == stamp and @has_good and @good == bytes)
+    or any read_passes(_, tested, held) returned true { tested == stamp and held == bytes }
+}
+
+// The same, for two copies that differ.
+spec fn Checker.has_met_conflict(self, stamp: Stamp) -> Bool {
+  (@check?.stamp == stamp and @has_conflict) or any read_passes(_, tested, held) returned true {
+    tested == stamp and any other: List<u8> { other != held and @has_met_copy(stamp, other) }
+  }
+}
+
+// Whether two of the copies that were read differ, though both have the stamp's checksum.
+internal spec fn copies_differ(stamp: Stamp) -> Bool {
+  any Mirror.read(_, _, one) returned :done {
+    crc.crc32c(0, one) == stamp.checksum
+      and any Mirror.read(_, _, other) returned :done {
+        crc.crc32c(0, other) == stamp.checksum and one != other
+      }
+  }
+}
+
+// Whether the checker knows what all the reads so far have shown, if they were of one check.
+internal spec fn Checker.has_compared_every_read(self, stamp: Stamp) -> Bool {
+  @has_conflict == copies_differ(stamp)
+    and (not @has_good or any Mirror.read(_, _, held) returned :done { held == @good })
+    and every Mirror.read(_, _, held) returned answer {
+      answer is :failed or crc.crc32c(0, held) != stamp.checksum or @has_good
+    }
+}
+
 // Whether the mirror has said that a block was written or freed after it had this stamp.
 spec fn is_outdated(stamp: Stamp) -> Bool {
   Mirror.mend(_, stamp, _) returned :stale
@@ -187,7 +227,10 @@ spec fn is_outdated(stamp: Stamp) -> Bool {
 
 spec fn is_reported(disk: Size, stamp: Stamp, findings: [Finding]) -> Bool {
   spot = Spot { disk, block: stamp.block }
-  findings.has(:mended(spot)) or findings.has(:unmended(spot)) or findings.has(:lost(stamp.block))
+  findings.has(:mended(spot))
+    or findings.has(:unmended(spot))
+    or findings.has(:lost(stamp.block))
+    or findings.has(:conflict(stamp.block))
 }
 
 internal spec fn is_answered(disk: Size, stamp: Stamp, findings: [Finding]) -> Bool {
@@ -214,6 +257,10 @@ internal spec fn Checker.suspects_only_damage_since(self, earlier: Checker) -> B
       if @suspects(disk, stamp) { earlier.has_met_damage(disk, stamp) }
     }
   }
+    and if @check is some(check) {
+      (not @has_good or earlier.has_met_copy(check.stamp, @good))
+        and (not @has_conflict or earlier.has_met_conflict(check.stamp))
+    }
 }
 
 internal spec fn Checker.is_true(self, finding: Finding) -> Bool {
@@ -228,6 +275,9 @@ internal spec fn Checker.is_true(self, finding: Finding) -> Bool {
       stamp.block == block and every disk in 0..@disks { @has_met_damage(disk, stamp) }
     }
     :unverified(block) => any stamp: Stamp { stamp.block == block and is_outdated(stamp) }
+    :conflict(block) => any Mirror.first_allocated(_, _) returned some(stamp) {
+      stamp.block == block and @has_met_conflict(stamp)
+    }
   }
 }
 
@@ -242,7 +292,7 @@ internal spec fn is_named(block: Size, findings: [Finding]) -> Bool {
   any finding in findings {
     match finding {
       :mended(spot) | :unmended(spot) => spot.block == block
-      :lost(named) | :unverified(named) => named == block
+      :lost(named) | :unverified(named) | :conflict(named) => named == block
     }
   }
 }

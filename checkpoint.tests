@@ -97,21 +97,22 @@ test "a place outside its segment is refused, and so is going back by more than 
 }
 
 fn tally_of(counts: [Int]) -> Tally {
-  [reads, checked, overtaken, mended, unmended, lost, unverified] = counts else panic("7 counts")
-  Tally { reads, checked, overtaken, mended, unmended, lost, unverified }
+  [reads, checked, overtaken, mended, unmended, lost, unverified, conflicts] =
+    counts else panic("8 counts")
+  Tally { reads, checked, overtaken, mended, unmended, lost, unverified, conflicts }
 }
 
 test "a count is refused if it's negative, or could overflow in a later tick" {
-  var counts = List.filled(16, 0)
+  var counts = List.filled(18, 0)
   (count, is_refused) =
     each((-1, true), ((1 << 62) - 1, false), (1 << 62, true), (Int.max_value(), true))
-  counts[each(0..16)] = count
+  counts[each(0..18)] = count
   report = Report {
     completed_passes: counts[0],
     covered_blocks: counts[1],
     blocks: shape.blocks,
-    latest_pass: tally_of(counts[2..9]),
-    all_passes: tally_of(counts[9..]),
+    latest_pass: tally_of(counts[2..10]),
+    all_passes: tally_of(counts[10..]),
   }
 
   forged = Checkpoint { ..progress_after(0), report }.encode()
@@ -130,7 +131,7 @@ test "a report of another number of blocks is refused" {
 
 test "with every number at its longest, a checkpoint takes 512 bytes and two bits a region at most" {
   most = 1 << 56
-  tally = tally_of(List.filled(7, Int.max_value()))
+  tally = tally_of(List.filled(8, Int.max_value()))
   regions = each(1, 64, 65, 131_073, 5_000_001)
   words = List.filled(regions.ceil_div(64), u64.max_value())
   search = Search { start: most, end: most, next: most, first_damaged: most, last_damaged: most }

@@ -15,10 +15,23 @@ pub fn check_block(edit reader: Checker, stamp: Stamp) -> (Verdict, List<Finding
       }
   }
 
+  // Unless it's overtaken, a check finds a conflict just when two copies pass but differ. That's
+  // then its only finding, and counts as damage.
+  spec verdict = result.0
+  spec found = result.1
+  claim found.has(:conflict(stamp.block))
+    == (not verdict.is_overtaken and checker.copies_differ(stamp))
+  claim if found.has(:conflict(stamp.block)) { found.size == 1 and verdict.found_damage }
+  claim if checker.copies_differ(stamp) { Mirror.mend never called }
+
   var findings = List<Finding>()
   reader.start(stamp)
   loop {
-    if reader.read_next(edit findings) is some(verdict) { return (verdict, findings) }
+    invariant reader.check?.stamp == stamp and reader.copies_read() == Mirror.read.calls.size
+    invariant reader.disks == old reader.disks and findings.is_empty() and Mirror.mend never called
+    invariant reader.has_compared_every_read(stamp)
+
+    if reader.read_next(edit findings) is some(ended) { return (ended, findings) }
   }
 }
 

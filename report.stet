@@ -13,6 +13,8 @@ pub data Tally {
 
   // Blocks whose second check was overtaken too. They count as covered, but may be damaged.
   unverified: Int = 0,
+
+  conflicts: Int = 0,  // Blocks with two copies that pass but differ.
 }
 
 pub data Report {
@@ -36,8 +38,9 @@ Report is Shown {
   fn text(self) -> Text {
     pass = @latest_pass
     doubts = if pass.unverified > 0 { ", {pass.unverified} unverified" } else { "" }
+    conflicts = if pass.conflicts > 0 { ", {pass.conflicts} in conflict" } else { "" }
     "{@covered_blocks} of {@blocks} blocks covered in {pass.reads} reads: "
-      + "{pass.mended} mended, {pass.unmended} unmended, {pass.lost} lost{doubts}"
+      + "{pass.mended} mended, {pass.unmended} unmended, {pass.lost} lost{doubts}{conflicts}"
   }
 }
 
@@ -53,8 +56,8 @@ internal fn Report.can_go_on(self, blocks: Size) -> Bool {
 }
 
 fn Tally.can_go_on(self) -> Bool {
-  Tally { reads, checked, overtaken, mended, unmended, lost, unverified } = self
-  [reads, checked, overtaken, mended, unmended, lost, unverified].all(has_room)
+  Tally { reads, checked, overtaken, mended, unmended, lost, unverified, conflicts } = self
+  [reads, checked, overtaken, mended, unmended, lost, unverified, conflicts].all(has_room)
 }
 
 // A forged count mustn't overflow in a later tick. This is half of an Int's range, so at a billion
@@ -88,6 +91,7 @@ fn Tally.count_finding(edit self, finding: Finding) {
     :unmended(_) => @unmended += 1
     :lost(_) => @lost += 1
     :unverified(_) => @unverified += 1
+    :conflict(_) => @conflicts += 1
   }
 }
 
@@ -101,7 +105,16 @@ internal spec fn Report.is_in_range(self, blocks: Size) -> Bool {
 }
 
 spec fn Tally.is_in_range(self) -> Bool {
-  every count in [@reads, @checked, @overtaken, @mended, @unmended, @lost, @unverified] {
+  every count in [
+    @reads,
+    @checked,
+    @overtaken,
+    @mended,
+    @unmended,
+    @lost,
+    @unverified,
+    @conflicts,
+  ] {
     0 <= count < 1 << 62
   }
 }

@@ -128,12 +128,17 @@ test "a report's text gives each count of the latest pass in its place" {
   expect "{report}" == "7 of 9 blocks covered in 12 reads: 3 mended, 2 unmended, 1 lost"
 }
 
-test "a report's text gives the true counts, however large" (counts: [u32; 5]) {
-  [reads, mended, unmended, lost, unverified] = counts
-  report = Report { blocks: 9, latest_pass: Tally { reads, mended, unmended, lost, unverified } }
-  numbers = "{report}".words().filter_map(word => word.to_int())
-  expected: List<Int> = [0, 9, reads, mended, unmended, lost, unverified]
-  expect numbers == expected.first_items(if unverified == 0 { 6 } else { 7 })
+test "a report's text ends with the conflicts, after any unverified blocks" {
+  report = Report { blocks: 9, latest_pass: Tally { unverified: 2, conflicts: 3 } }
+  expect "{report}".ends_with(" 0 lost, 2 unverified, 3 in conflict")
+}
+
+test "a report's text gives the true counts, however large" (counts: [u32; 6]) {
+  [reads, mended, unmended, lost, unverified, conflicts] = counts
+  latest_pass = Tally { reads, mended, unmended, lost, unverified, conflicts }
+  numbers = "{Report { blocks: 9, latest_pass }}".words().filter_map(word => word.to_int())
+  always_given: List<Int> = [0, 9, reads, mended, unmended, lost]
+  expect numbers == always_given + [Int(unverified), conflicts].filter(count => count > 0)
 }
 
 test "a block that's written in every tick doesn't hold up the pass" {

@@ -29,6 +29,7 @@ fn mark(finding: Finding) -> (Int, Char) {
     :unmended(spot) => (spot.block / options.segment_blocks, '!')
     :lost(block) => (block / options.segment_blocks, 'X')
     :unverified(block) => (block / options.segment_blocks, '?')
+    :conflict(block) => (block / options.segment_blocks, 'C')
   }
 }
 
@@ -40,7 +41,7 @@ fn map(patrol: Scrubber, findings: [Finding]) -> Text {
   // A repair doesn't hide a doubt, and neither hides worse news.
   for (segment, sign) in findings.map(mark) {
     if sign is 'm' and cells[segment] is '?' { continue }
-    if cells[segment] is not '!' | 'X' { cells[segment] = sign }
+    if cells[segment] is not '!' | 'X' | 'C' { cells[segment] = sign }
   }
 
   cells.map(cell => "{cell}").join("")
@@ -49,7 +50,9 @@ fn map(patrol: Scrubber, findings: [Finding]) -> Text {
 fn main() {
   var disks = scratched_disks(), patrol = Scrubber(shape, options)
   var findings = List<Finding>(), ticks = 0
-  Console.print("load reads  . not yet   = covered   m mended   ? unverified   ! unmended   X lost")
+  Console.print(
+    "load reads  . not yet  = covered  m mended  ? unverified  ! unmended  X lost  C conflict"
+  )
   while patrol.report.completed_passes == 0 {
     writes = load[ticks % load.size]
     for block in 0..writes {

@@ -9,8 +9,12 @@ test "the demo mends the scratch, apart from the block that's bad on both disks"
 test "the map marks an unverified block, over a repair but not over worse news" {
   doubt = Finding.unverified(9)
   spot = scrubber.Spot { disk: 0, block: 10 }
-  (other, expected) =
-    each((Finding.mended(spot), ".?."), (Finding.unmended(spot), ".!."), (Finding.lost(10), ".X."))
+  (other, expected) = each(
+    (Finding.mended(spot), ".?."),
+    (Finding.unmended(spot), ".!."),
+    (Finding.lost(10), ".X."),
+    (Finding.conflict(10), ".C."),
+  )
 
   expect map(Scrubber(shape, options), each([doubt, other], [other, doubt])).starts_with(expected)
 }

@@ -247,7 +247,7 @@ fn checked_tick(edit patrol: Scrubber, edit busy: BusyMirror) -> Bool {
   for finding in tick.findings {
     block = match finding {
       :mended(spot) | :unmended(spot) => spot.block
-      :lost(named) | :unverified(named) => named
+      :lost(named) | :unverified(named) | :conflict(named) => named
     }
 
     busy.truths[block].is_named = true

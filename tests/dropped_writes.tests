@@ -1,6 +1,6 @@
 // A disk says that a write is done, but keeps its old bytes.
 import codec
-import scrubber { Scrubber }
+import scrubber { Options, Scrubber, Spot, Tally, Tick }
 import scrubber/mirror { Mirror, Shape, checksum }
 import scrubber/simulator { SimulatedMirror }
 import ./helpers { leave_with, with_own_checksum }
@@ -22,14 +22,66 @@ fn copies(disks: SimulatedMirror) -> List<List<u8>?> {
   List.filled_by(disks.shape.disks, disk => disks.peek(disk, 0).map(bytes => copy bytes))
 }
 
+test "each pass names a block whose copies pass but differ, until it's written again" {
+  var disks = mirror_after([older, newer]), patrol = Scrubber(disks.shape)
+  leave_with(edit disks, 0, 0, older)
+  for _ in 0..3 {
+    expect (with Mirror = edit disks { patrol.tick() })
+      == Tick { reads: 2, findings: [:conflict(0)], completed_pass: true }
+    expect "{patrol.report}"
+      == "1 of 1 blocks covered in 2 reads: 0 mended, 0 unmended, 0 lost, 1 in conflict"
+    expect copies(disks) == [older, newer]
+  }
+
+  expect patrol.report.all_passes.conflicts == 3
+  patrol = Scrubber.restore(patrol.checkpoint(7), 7, disks.shape)
+  expect patrol.report.all_passes.conflicts == 3 and patrol.report.latest_pass.conflicts == 1
+
+  disks.write(0, newer)
+  expect (with Mirror = edit disks { patrol.tick() }) == Tick { reads: 2, completed_pass: true }
+  expect "{patrol.report}" == "1 of 1 blocks covered in 2 reads: 0 mended, 0 unmended, 0 lost"
+}
+
 test "a third copy neither gets the old bytes nor settles which are right" {
   var disks = mirror_after([older, newer], disks: 3), patrol = Scrubber(disks.shape)
   dropped_by = each(0..3)
   leave_with(edit disks, dropped_by, 0, older)
   if each(true, false) { disks.damage((dropped_by + each(2, 1)) % 3, 0, :unreadable) }
   before = copies(disks)
-  with Mirror = edit disks { _ = patrol.tick() }
+  expect (with Mirror = edit disks { patrol.tick() })
+    == Tick { reads: 3, findings: [:conflict(0)], completed_pass: true }
   expect copies(disks) == before
   expect "{patrol.report}"
     == "1 of 1 blocks covered in 3 reads: 0 mended, 0 unmended, 0 lost, 1 in conflict"
+}
+
+test "a copy that differs because it's damaged is mended, and isn't a conflict" {
+  var disks = mirror_after([newer]), patrol = Scrubber(disks.shape)
+  disks.damage(1, 0, :flipped(63))
+  expect (with Mirror = edit disks { patrol.tick() }).findings
+    == [:mended(Spot { disk: 1, block: 0 })]
+  expect copies(disks) == [newer, newer]
+}
+
+test "a write that both disks take in the middle of a check isn't a conflict" {
+  var disks = mirror_after([older]), patrol = Scrubber(disks.shape, Options { read_budget: 1 })
+  for number in 1..=4 {
+    if number == 2 { disks.write(0, newer) }
+    expect (with Mirror = edit disks { patrol.tick() })
+      == Tick { reads: 1, completed_pass: number == 4 }
+  }
+
+  expect patrol.report.latest_pass == Tally { reads: 4, checked: 2, overtaken: 1 }
+}
+
+test "a conflict is searched around" {
+  var disks = SimulatedMirror(Shape { disks: 2, blocks: 8, block_size: 8 })
+  for block in 0..8 { disks.write(block, newer) }
+  leave_with(edit disks, each(0, 1), 4, older)
+  var patrol = Scrubber(disks.shape, Options { segment_blocks: 1, region_segments: 1 })
+  with Mirror = edit disks {
+    expect patrol.tick().findings == [:conflict(4)]
+    expect Mirror.read.calls.map(call => Int(call.args.block))
+      == [0, 4, 5, 3, 2, 6, 1, 7].flat_map(block => [block, block])
+  }
 }

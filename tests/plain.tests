@@ -23,7 +23,11 @@ fn plain_scrub(edit blocks: [Block]) -> List<Finding> {
       continue
     }
 
-    if held.any(version => version != written) { continue }
+    if held.any(version => version != written) {
+      findings.push(:conflict(block))
+      continue
+    }
+
     for disk in 0..blocks[block].copies.size {
       if blocks[block].copies[disk].is_dead {
         findings.push(:unmended(Spot { disk, block }))
