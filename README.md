@@ -39,6 +39,19 @@ mended block 700 on disk 1
 
 For a demo that draws a whole pass, build demo/main.stet with `stet build demo/main.stet -o tmp/demo`, and run tmp/demo.
 
+## Warning: old bytes can pass the checksum
+**If the only copies of a block that pass its checksum are old, nothing can tell.** Say that one disk drops a write, and the other disk's new copy is damaged. If the old bytes have the same checksum, the scrubber copies them over the new ones and says "mended", so your write is gone. If every disk drops the write, it reports nothing. You only get a `conflict` while an old copy and a new one both pass, so write such a block again soon.
+
+For most blocks, that takes a chance of about 1 in 2^32. **For these it's certain, since their versions have the same checksum:**
+- **A block that ends in its own CRC-32C,** low byte first, as many storage formats do.
+- **A padded one,** in which that CRC is followed by zeros or any other fixed bytes. All the versions with one length before the padding have the same checksum. A fixed header doesn't help, and nor does putting several such records in a block.
+- **This package's checkpoints,** padded or not, if you store them on the mirror. Each ends in its own CRC-32C.
+
+**To avoid it,** do one of these:
+- Give the block a 4-byte count that goes up with each write, **outside what its own CRC-32C covers,** such as just after it. A count or a time inside doesn't help.
+- Use another checksum inside your blocks, such as xxHash or SHA-256.
+- Keep such data off the mirror. For a checkpoint, do this or add the count, which you take off again before `restore`.
+
 ## Keeping a block's check within one tick
 By default, a tick uses all its reads, so it may stop between two copies of a block. If that block is written before the next tick, its check is spoiled. With `Options { whole_checks: true }`, a tick ends as soon as it has fewer reads left than the mirror has disks, so it reads all the copies of a block together.
 
@@ -91,7 +104,7 @@ fn main() {
 - **A restored scrubber** has the same report, coverage, pause, place and search, and the read and skip budgets and the `whole_checks` that you give now.
 - **A check that had read only some copies starts over,** as the same first or second check. So if restarts always come before a check ends, they hold up the pass.
 - **A refusal** is the first of these that applies: `:damaged` if the bytes aren't a checkpoint, `:another_mirror` if the number or the shape differs, and `:another_layout` if `segment_blocks` or `region_segments` does.
-- **A checkpoint** takes at most 512 bytes plus two bits for each region, and holds no block's contents. Its checksum catches accidents, but forged bytes can misstate progress.
+- **A checkpoint** takes at most 512 bytes plus two bits for each region, and holds no block's contents. Its checksum catches accidents, but forged bytes can misstate progress. Before you store one on the mirror, read the warning above.
 
 ## How it works
 - **It's polite.** A tick reads at most `read_budget` copies, less the `foreground` traffic that you tell it of. It can stop between two copies of a block, so even one spare read makes progress. With `whole_checks`, only a tick that's too short for any check stops there. `pause` and `resume` keep its place.

@@ -13,7 +13,8 @@ pub data Shape { disks: Positive, blocks: Size, block_size: Positive }
 // write gives the block a generation that it has never had before, even if it was freed in between.
 pub data Stamp { block: Size, checksum: u32, generation: u64 }
 
-// The checksum that a mirror stores for a block, which is CRC-32C.
+// The checksum that a mirror stores for a block, which is CRC-32C. It can't tell apart the versions
+// of a block that ends in its own CRC-32C, so see the warning in README.md.
 pub fn checksum(bytes: [u8]) -> u32 { crc.crc32c(0, bytes) }
 
 // Foreground writes may come between any two calls. But `first_allocated` and `mend` must each see

@@ -85,3 +85,39 @@ test "a conflict is searched around" {
       == [0, 4, 5, 3, 2, 6, 1, 7].flat_map(block => [block, block])
   }
 }
+
+// README.md warns of what the next two tests show, and gives the remedy in the third.
+
+test "if the only copy that passes is old, it's taken as good" {
+  var disks = mirror_after([older, newer]), patrol = Scrubber(disks.shape)
+  leave_with(edit disks, 0, 0, older)
+  disks.damage(1, 0, :flipped(63))
+  expect (with Mirror = edit disks { patrol.tick() }).findings
+    == [:mended(Spot { disk: 1, block: 0 })]
+  expect copies(disks) == [older, older]
+}
+
+// Returns two versions of a block that holds its own CRC-32C, and two of one that's a checkpoint.
+fn versions() -> List<(List<u8>, List<u8>)> {
+  patrol = Scrubber(Shape { disks: 2, blocks: 1, block_size: 8 })
+  [(older, newer), (patrol.checkpoint(7), patrol.checkpoint(8))]
+}
+
+test "a fixed header or padding doesn't tell the versions of such a block apart" {
+  header = each("", "head")
+  padding = List.filled(each(0, 300), each(u8(0), 255))
+  for (first, second) in versions() {
+    expect first != second
+    expect checksum(concat([header, first, padding])) == checksum(concat([header, second, padding]))
+  }
+}
+
+test "a count of writes that its own CRC-32C doesn't cover does" (count: u32) {
+  for (first, second) in versions() {
+    writes = [concat([first, count.le_bytes()]), concat([second, (count +% 1).le_bytes()])]
+    var disks = mirror_after(writes), patrol = Scrubber(disks.shape)
+    leave_with(edit disks, 0, 0, writes[0])
+    disks.damage(1, 0, :flipped(63))
+    expect (with Mirror = edit disks { patrol.tick() }).findings == [:lost(0)]
+  }
+}
