@@ -1,6 +1,6 @@
 // A disk says that a write is done, but keeps its old bytes.
 import codec
-import scrubber { Options, Scrubber, Spot, Tally, Tick }
+import scrubber { Finding, Options, Scrubber, Spot, Tally, Tick }
 import scrubber/mirror { Mirror, Shape, checksum }
 import scrubber/simulator { SimulatedMirror }
 import ./helpers { leave_with, with_own_checksum }
@@ -84,6 +84,22 @@ test "a conflict is searched around" {
     expect Mirror.read.calls.map(call => Int(call.args.block))
       == [0, 4, 5, 3, 2, 6, 1, 7].flat_map(block => [block, block])
   }
+}
+
+test "a write that's dropped in the middle of a check is found by that pass" {
+  (first, finding) = each((1, Finding.mended(Spot { disk: 1, block: 0 })), (0, Finding.lost(0)))
+  var disks = mirror_after([copy "data".bytes])
+  var patrol = Scrubber(disks.shape, Options { read_budget: 1 })
+  with Mirror = edit disks { expect patrol.tick() == Tick { reads: 1 } }
+  disks.write(0, "eata")
+  for disk in first..2 { leave_with(edit disks, disk, 0, "data") }
+  with Mirror = edit disks {
+    for _ in 2..=3 { expect patrol.tick() == Tick { reads: 1 } }
+    expect patrol.tick() == Tick { reads: 1, findings: [finding], completed_pass: true }
+  }
+
+  Tally { reads, checked, overtaken, .. } = patrol.report.latest_pass
+  expect (reads, checked, overtaken) == (4, 2, 1)
 }
 
 // README.md warns of what the next two tests show, and gives the remedy in the third.
