@@ -15,6 +15,11 @@ pub fn check_block(edit reader: Checker, stamp: Stamp) -> (Verdict, List<Finding
       }
   }
 
+  // Unless it's overtaken, the mirror has said since each read that the stamp is still the block's.
+  claim if not result.0.is_overtaken {
+    after Mirror.read returned _ { Mirror.first_allocated returned some(stamp) }
+  }
+
   // Unless it's overtaken, a check finds a conflict just when two copies pass but differ. That's
   // then its only finding, and counts as damage.
   spec verdict = result.0

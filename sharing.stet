@@ -1,7 +1,7 @@
 // This file is only here for its proof, which joins the scrubber's claims to the simulator's. It
 // has no "pub module" line, so users can't import it.
 import crc
-import ./checker
+import ./checker { Checker, Verdict }
 import ./mirror { Mirror, Stamp }
 import ./proved { Call }
 import ./scrubber { Scrubber }
@@ -29,6 +29,17 @@ pub fn scrub_shared(edit patrol: Scrubber, edit shared: SharedMirror, calls: [Ca
   }
 
   with Mirror = edit shared { _ = proved.collect_findings(edit patrol, calls) }
+}
+
+// Makes one check on such a mirror.
+pub fn check_shared(edit reader: Checker, edit shared: SharedMirror, stamp: Stamp) -> Verdict {
+  // A block is only passed as healthy if nobody has written or freed it since it got the stamp that
+  // the check began with, even with the same bytes.
+  claim if result is :healthy {
+    shared.disks.stamp(stamp.block) == stamp and not shared.replaced.has(stamp)
+  }
+
+  with Mirror = edit shared { proved.check_block(edit reader, stamp).0 }
 }
 
 pub type Action = write(Size, List<u8>) | free(Size) | damage(Size, Size, Damage)

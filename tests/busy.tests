@@ -4,6 +4,7 @@ import random
 import scrubber { Finding, Options, Scrubber, Spot, Tally }
 import scrubber/mirror { Mirror, Shape, Stamp, checksum }
 import scrubber/simulator { SimulatedMirror }
+import ./helpers { leave_with }
 
 // What the test knows about a block.
 data Truth {
@@ -35,6 +36,7 @@ type BusyMirror {
   truths: List<Truth>,
   rng: random.Rng,
   busyness: F64,
+  drop_chance: F64,
   reads: Int = 0,
   last_block: Size = 0,
   is_mid_block: Bool = false,  // Whether that block has copies left to read.
@@ -64,9 +66,18 @@ fn BusyMirror.note_overtaken(edit self) {
   }
 }
 
+// Any of the disks may drop the write.
 fn BusyMirror.write(edit self, block: Size) {
   bytes = @rng.bytes(@disks.shape.block_size)
+  before =
+    List.filled_by(@disks.shape.disks, disk => @disks.peek(disk, block).map(held => copy held))
   @disks.write(block, bytes)
+  for disk, held in before {
+    if held is some(kept) and @rng.chance(@drop_chance) {
+      leave_with(edit @disks, disk, block, kept)
+    }
+  }
+
   @truths[block].written = bytes
   @truths[block].is_overtaken = true
   @truths[block].seen_bad.clear()
@@ -278,7 +289,16 @@ test "the rules hold whatever the mirror's other users do" (seed: u64) {
   busyness = 0.6 * rng.float()
   truths = List.filled(shape.blocks, Truth {})
   restart_chance = each(0.0, 0.2)
-  var busy = BusyMirror { disks: SimulatedMirror(shape), truths, rng, busyness, restart_chance }
+  drop_chance = each(0.0, 0.3)
+  var busy = BusyMirror {
+    disks: SimulatedMirror(shape),
+    truths,
+    rng,
+    busyness,
+    drop_chance,
+    restart_chance,
+  }
+
   for block in 0..shape.blocks {
     if busy.rng.chance(0.8) { busy.write(block) }
   }
@@ -308,6 +328,7 @@ test "the rules hold whatever the mirror's other users do" (seed: u64) {
 
     // Rule 7. If more writes do, a finding names the block.
     expect busy.truths.all(truth => truth.failed_last.is_empty() or truth.is_named)
+    expect busy.truths.all(truth => truth.hidden.is_empty() or truth.is_named)
 
     // The report counts it too. And it takes two writes to leave a block unverified.
     expect busy.truths.count(truth => not truth.hidden.is_empty()) <= pass.unverified
