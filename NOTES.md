@@ -16,6 +16,7 @@ They hold across restarts too. After a crash, the pass is the work up to its che
 9. A restored scrubber never counts a block as covered that the original hadn't covered.
 10. No bytes that I restore from cause a panic, then or in a later tick, or a pass that never ends.
 11. A check that reads two different copies which both pass never writes to that block. A block is only called in conflict if that happened with no write in between.
+12. A check only passes a block as healthy if nobody wrote or freed it between the check's start and its last read.
 
 ## Other rules
 - A copy that can't be read counts as damaged, like one that fails its checksum, even if another try would have worked. Any retrying is the mirror's job.
@@ -32,7 +33,7 @@ They hold across restarts too. After a crash, the pass is the work up to its che
 - A new scrubber starts a new pass. A pass only outlasts a restart of the program through a checkpoint.
 - A block that's allocated during a pass may wait for the next one. Until then, it may be called covered though it wasn't read.
 - A tick ends when it completes a pass. The caller decides when the next starts, by ticking again.
-- If a block is written or freed in the middle of its check, a mismatch isn't reported or searched around. The check is counted as overtaken, and the block is checked once more, straight away. If the tick has no room for that, it comes first in the next, and is still the second check.
+- A write or a free in the middle of a block's check overtakes it, even if every copy passed. A mismatch or a conflict then isn't reported or searched around. The check is counted as overtaken, and the block is checked once more, straight away. If the tick has no room for that, it comes first in the next, and is still the second check.
 - If that write only comes once mending has begun, the rest of the mends are left to the second check, but the damage was real, so it's searched around. A copy that the first check had reported is reported again if it's still bad.
 - Two checks of a busy block are enough. If the second is overtaken too, the pass moves on, and that tick gives an `unverified` finding with the block's number. It says nothing of whether the block is damaged, and starts no search.
 - The count of unverified blocks is always the number of those findings, for the latest pass and for all passes. A search that comes back to a block can name it, and count it, again.

@@ -113,20 +113,20 @@ fn main() {
 - **It's small.** It keeps two bits for each region, and two block buffers. With the default options and 4 KiB blocks, a segment is 1 MiB, a region is 128 MiB, and the bits for 16 TiB take 32 KiB.
 - **It reports.** Each tick returns its repairs, losses, conflicts and unverified blocks, in the order in which they happened. `report` has the coverage and the counts, and `has_covered(block)` says where the pass has been.
 - **It doesn't guess.** If two copies pass the checksum but differ, it gives a `conflict` finding, leaves every copy as it is and searches around the block. It picks no winner, even by majority. Each pass names the block until you write it again.
-- **It allows for writes.** If a write spoils a block's check, the block is checked again. If that happens twice, the pass moves on, and the tick names the block in an `unverified` finding, which the report counts. The block may be healthy. But if the same one keeps being named, it may have no good copy, so hold off its writes until a pass has checked it.
+- **It allows for writes.** If a block is written or freed during its check, it's checked again, even if every copy passed, since a disk may have dropped that write. If that happens twice, the pass moves on, and the tick names the block in an `unverified` finding, which the report counts. The block may be healthy. But if the same one keeps being named, it may have no good copy, so hold off its writes until a pass has checked it.
 
 The options are described at the top of scrubber.stet.
 
 ## Your own mirror
 Provide the three operations of the port in mirror.stet, as simulator.stet does. Checksums are CRC-32C.
 - Each write has to give its block a new generation, and **your `mend` has to compare the stamp and write in one step**, as under the block's lock. That's what stops a repair from landing on a write that came a moment before it.
-- **Your `first_allocated` mustn't see half a write,** so it needs that lock too. If it gives a stamp while the copies hold another write's bytes, a healthy block can be called lost.
+- **Your `first_allocated` mustn't see half a write,** so it needs that lock too. If it gives a stamp while the copies hold another write's bytes, a healthy block can be called lost. It's called twice for each check, so answer from memory.
 - **Nothing else may repair the mirror during a pass,** not even a second scrubber, except while the program is down, between a checkpoint and its restore. A block is called lost if each copy was bad when it was read, and a repair in between goes unnoticed. So a block that has a good copy could be called lost.
 - **Any retrying is your `read`'s job.** A read that fails counts as damage even if another try would have worked, so that too can get a healthy block called lost.
 - The operations can't wait as a task does, so real disks need blocking calls. `io.read` and `io.save` don't compile in them.
 
 ## What's proved
-A *check* reads every copy of one block, and tests each against the *stamp* that the block had when the check began, which is its checksum and generation. If a copy fails, and the block turns out to have been written or freed since, the check is *overtaken*. A tick is *active* if the scrubber isn't paused and foreground traffic leaves it at least one read.
+A *check* reads every copy of one block, and tests each against the *stamp* that the block had when the check began, which is its checksum and generation. If the block turns out to have been written or freed since, the check is *overtaken*. A tick is *active* if the scrubber isn't paused and foreground traffic leaves it at least one read.
 
 With any mirror, whatever it answers:
 - **The budget.** A tick never makes more reads than foreground traffic has left of the budget that you chose. An active tick uses them all, unless it completes a pass or uses up its `skip_budget`. With `whole_checks`, it may also stop after a check, once it has fewer reads left than there are disks.
@@ -158,7 +158,6 @@ Of the two together (sharing.stet):
 - **A repair never lands on a newer write,** even if others write, free and damage blocks between any two of the scrubber's calls. If a mend changes anything, then nobody has written or freed the block since it got the stamp that the bad copy was tested against, and the bytes pass the checksum that the block has at that moment.
 
 ### Where the proofs stop
-- **Only a copy that fails is followed up.** If a write comes in the middle of a check and a disk drops it, that disk's old bytes still pass. The pass then says nothing of the block, and the damage waits for the next pass (REVIEWS.md).
 - **Nothing limits how many blocks are left unverified.** If some ticks have fewer reads than there are disks, `whole_checks` can leave more unverified than having it off does, even every block in every pass (REVIEWS.md). To avoid that, skip those ticks.
 - **After a crash, it isn't proved that you're told again of damage** that was found since the checkpoint. What a search had found may wait for the next pass.
 - **Restarts can hold up a pass.** It's only proved to end once they stop.

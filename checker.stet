@@ -12,8 +12,8 @@ pub type Finding =
 
 pub data Spot { disk: Size, block: Size }
 
-// A check is overtaken if a copy didn't pass, and the block has been written or freed since it
-// began. Nothing can be mended under its stamp then, and the block may or may not still be damaged.
+// A check is overtaken if the block has been written or freed since it began, even if every copy
+// passed. Nothing can be mended under its stamp then, and the block may or may not be damaged.
 // If the write only came once mending had begun, the damage is known to have been real.
 pub table Verdict      | found_damage: Bool | is_overtaken: Bool {
   healthy              | false              | false
@@ -124,8 +124,7 @@ pub fn Checker.read_next(edit self, edit findings: List<Finding>) -> Verdict? {
   prove if @has_good { crc.crc32c(0, @good) == stamp.checksum }
 
   @check = none
-  is_sound = @bad_disks.is_empty() and not @has_conflict
-  verdict = if is_sound { Verdict.healthy } else { @settle(stamp, edit findings) }
+  verdict = @settle(stamp, edit findings)
   @endings = proof_only(@endings + [ending(stamp, verdict)])
   verdict
 }
@@ -150,13 +149,15 @@ fn Checker.settle(self, stamp: Stamp, edit findings: List<Finding>) -> Verdict {
 
   block = stamp.block
 
-  // Without this, a write in the middle of the check would look like damage, or even a loss.
+  // Without this, a write in the middle of the check would look like damage, a conflict or a loss.
+  // Or if a disk had dropped it, that disk's old bytes would look healthy.
   if Mirror.first_allocated(block, block + 1) != stamp { return :overtaken }
   if @has_conflict or not @has_good {
     findings.push(if @has_conflict { :conflict(block) } else { :lost(block) })
     return :damaged
   }
 
+  if @bad_disks.is_empty() { return :healthy }
   for disk in @bad_disks {
     match Mirror.mend(disk, stamp, @good) {
       :done => findings.push(:mended(Spot { disk, block }))

@@ -57,6 +57,17 @@ test "a write in the middle of a check is neither undone nor taken for damage" {
   expect early.is_empty() and copies(disks) == ["new!", "new!", "new!"]
 }
 
+test "a write or a free overtakes a check, even if every copy passes" {
+  var (disks, checker) = started()
+  var early = List<Finding>()
+  for _ in 0..each(0..3) {
+    with Mirror = edit disks { expect checker.read_next(edit early) is none }
+  }
+
+  if each(true, false) { disks.write(1, "old!") } else { disks.free(1) }
+  expect (with Mirror = edit disks { checker.finish() }) == (:overtaken, [])
+}
+
 test "a block that's freed in the middle of its check isn't called lost" {
   var (disks, checker) = started()
   for disk in 0..3 { disks.damage(disk, 1, :unreadable) }

@@ -32,3 +32,15 @@ test "a write is never undone, even if it has the same checksum as the one befor
   // The old bytes aren't used to mend the new ones either. It takes a check that starts later.
   expect second_copy([write, :damage(1, 0, :unreadable)], before_call) == newer
 }
+
+test "a check is only healthy if no write comes before one of its three calls" {
+  var disks = SimulatedMirror(Shape { disks: 2, blocks: 1, block_size: older.size })
+  disks.write(0, older)
+  stamp = disks.stamp(0) else panic("block 0 was written")
+  var script = List.filled(4, List<Action>())
+  before_call = each(0..4)
+  script[3 - before_call] = [:write(0, copy older.bytes)]
+  var reader = Checker(disks.shape), shared = SharedMirror { disks, script }
+  expect check_shared(edit reader, edit shared, stamp)
+    == if before_call < 3 { :overtaken } else { :healthy }
+}

@@ -43,9 +43,9 @@ type BusyMirror {
   due: List<Finding> = [],     // What this tick has to report.
   tally: Tally = Tally {},     // What the report has to count.
 
-  // The stamp of the check that's under way, and whether a copy has failed to match it.
+  // The stamp of the check that's under way, and whether it has read its last copy.
   stamp: Stamp? = none,
-  has_mismatch: Bool = false,
+  is_check_ending: Bool = false,
 
   owed_second_check: Size? = none,  // The block whose first check was just overtaken.
   is_second_check: Bool = false,
@@ -121,9 +121,9 @@ BusyMirror is Mirror {
     found = with Mirror = edit @disks { Mirror.first_allocated(start, end) }
     if found is some(stamp) { @truths[stamp.block].is_overtaken = false }
 
-    // After a mismatch, the scrubber is asking about its stamp. Otherwise it's starting a check.
-    if @has_mismatch {
-      @has_mismatch = false
+    // After a last copy, the scrubber is asking about its stamp. Otherwise it's starting a check.
+    if @is_check_ending {
+      @is_check_ending = false
       if @disks.stamp(@last_block) != @stamp { @note_overtaken() }
     } else {
       owed = @owed_second_check.take()
@@ -143,10 +143,10 @@ BusyMirror is Mirror {
     @reads += 1
     @tally.reads += 1
     @is_mid_block = disk + 1 < @disks.shape.disks
-    if not @is_mid_block { @tally.checked += 1 }
+    @is_check_ending = not @is_mid_block
+    if @is_check_ending { @tally.checked += 1 }
     answer = with Mirror = edit @disks { Mirror.read(disk, block, edit buffer) }
     passes = answer is :done and @stamp?.checksum == checksum(buffer)
-    if not passes { @has_mismatch = true }
     edit truth = @truths[block]
     if passes {
       truth.failed_last.swap_remove(disk)
@@ -216,7 +216,6 @@ fn restart(edit patrol: Scrubber, edit busy: BusyMirror) {
 fn BusyMirror.abandon_check(edit self) {
   @abandoned_reads += @next_disk
   @is_mid_block = false
-  @has_mismatch = false
   @truths[@last_block].seen_bad.clear()
   if @is_second_check { @owed_second_check = @last_block }
 }
@@ -247,9 +246,9 @@ fn checked_tick(edit patrol: Scrubber, edit busy: BusyMirror) -> Bool {
     expect budget - foreground < patrol.shape.disks
   }
 
-  // Rules 5 and 8. The tick reports just what happened, and leaves no damage that it read
+  // Rules 5, 8 and 12. The tick reports just what happened, and leaves no damage that it read
   // unanswered, except in a block that it's still reading.
-  expect tick.findings == busy.due
+  expect tick.findings == busy.due and not busy.is_check_ending
   expect patrol.report.all_passes == busy.tally
   for block, truth in busy.truths {
     expect truth.seen_bad.is_empty() or (block == busy.last_block and busy.is_mid_block)
