@@ -108,12 +108,11 @@ pub fn Checker.read_next(edit self, edit findings: List<Finding>) -> Verdict? {
 
   Check { stamp, next_disk: disk } = @check else panic("a check has been started")
   passes = if @has_good {
-    read_passes(disk, stamp, edit @spare)
+    read_passes(disk, stamp, edit @spare, @good, edit @has_conflict)
   } else {
-    read_passes(disk, stamp, edit @good)
+    read_passes(disk, stamp, edit @good, none, edit @has_conflict)
   }
 
-  if passes and @has_good and @spare != @good { @has_conflict = true }
   if passes { @has_good = true } else { @bad_disks.push(disk) }
   if disk + 1 < @disks {
     @check = Check { stamp, next_disk: disk + 1 }
@@ -129,13 +128,28 @@ pub fn Checker.read_next(edit self, edit findings: List<Finding>) -> Verdict? {
   verdict
 }
 
-fn read_passes(disk: Size, stamp: Stamp, edit buffer: [u8]) -> Bool {
+// `good` is a copy that has passed, if one has. It's a conflict if this one passes with other
+// bytes.
+fn read_passes(
+  disk: Size,
+  stamp: Stamp,
+  edit buffer: [u8],
+  good: [u8]?,
+  edit has_conflict: Bool,
+) -> Bool {
+  proved require if good is some(bytes) { crc.crc32c(0, bytes) == stamp.checksum }
   claim Mirror.read.calls.size == 1 and Mirror.read(disk, stamp.block) called
   claim every Mirror.read(_, _, bytes) returned answer {
     bytes == buffer and result == (answer is :done and crc.crc32c(0, bytes) == stamp.checksum)
   }
 
-  Mirror.read(disk, stamp.block, edit buffer) is :done and checksum(buffer) == stamp.checksum
+  if Mirror.read(disk, stamp.block, edit buffer) is :failed { return false }
+
+  // The same bytes have the same checksum. Not working it out again pays for the comparison.
+  if good is some(bytes) and bytes == buffer { return true }
+  passes = checksum(buffer) == stamp.checksum
+  if passes and good is not none { has_conflict = true }
+  passes
 }
 
 fn Checker.settle(self, stamp: Stamp, edit findings: List<Finding>) -> Verdict {
