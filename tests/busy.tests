@@ -4,7 +4,7 @@ import random
 import scrubber { Finding, Options, Scrubber, Spot, Tally }
 import scrubber/mirror { Mirror, Shape, Stamp, checksum }
 import scrubber/simulator { SimulatedMirror }
-import ./helpers { leave_with }
+import ./helpers { leave_with, with_own_checksum }
 
 // What the test knows about a block.
 data Truth {
@@ -37,6 +37,7 @@ type BusyMirror {
   rng: random.Rng,
   busyness: F64,
   drop_chance: F64,
+  has_own_checksums: Bool,  // If so, every write has the same checksum.
   reads: Int = 0,
   last_block: Size = 0,
   is_mid_block: Bool = false,  // Whether that block has copies left to read.
@@ -46,6 +47,7 @@ type BusyMirror {
   // The stamp of the check that's under way, and whether it has read its last copy.
   stamp: Stamp? = none,
   is_check_ending: Bool = false,
+  passed: List<List<u8>> = [],  // The different bytes that have passed in it.
 
   owed_second_check: Size? = none,  // The block whose first check was just overtaken.
   is_second_check: Bool = false,
@@ -66,9 +68,23 @@ fn BusyMirror.note_overtaken(edit self) {
   }
 }
 
+// That one finding answers for any bad copies too.
+fn BusyMirror.note_conflict(edit self) {
+  @truths[@last_block].seen_bad.clear()
+  @truths[@last_block].hidden.clear()
+  @due.push(:conflict(@last_block))
+  @tally.conflicts += 1
+}
+
 // Any of the disks may drop the write.
 fn BusyMirror.write(edit self, block: Size) {
-  bytes = @rng.bytes(@disks.shape.block_size)
+  size = @disks.shape.block_size
+  bytes = if @has_own_checksums {
+    with_own_checksum(@rng.bytes(size - 4))
+  } else {
+    @rng.bytes(size)
+  }
+
   before =
     List.filled_by(@disks.shape.disks, disk => @disks.peek(disk, block).map(held => copy held))
   @disks.write(block, bytes)
@@ -124,8 +140,13 @@ BusyMirror is Mirror {
     // After a last copy, the scrubber is asking about its stamp. Otherwise it's starting a check.
     if @is_check_ending {
       @is_check_ending = false
-      if @disks.stamp(@last_block) != @stamp { @note_overtaken() }
+      if @disks.stamp(@last_block) != @stamp {
+        @note_overtaken()
+      } else if @passed.size > 1 {
+        @note_conflict()
+      }
     } else {
+      @passed.clear()
       owed = @owed_second_check.take()
       @is_second_check = owed is some(block) and @truths[block].written is not none
       if @is_second_check { expect found?.block == owed }
@@ -147,6 +168,7 @@ BusyMirror is Mirror {
     if @is_check_ending { @tally.checked += 1 }
     answer = with Mirror = edit @disks { Mirror.read(disk, block, edit buffer) }
     passes = answer is :done and @stamp?.checksum == checksum(buffer)
+    if passes { @passed.push_unique(copy buffer) }
     edit truth = @truths[block]
     if passes {
       truth.failed_last.swap_remove(disk)
@@ -155,7 +177,8 @@ BusyMirror is Mirror {
     }
 
     truth.disks_read.add(disk)
-    is_bad = truth.written is some(written) and (answer is :failed or buffer != written[..])
+    is_bad = truth.written is some(written)
+      and (answer is :failed or checksum(buffer) != checksum(written))
     if is_bad and not truth.is_overtaken { truth.seen_bad.add(disk) }
     if is_bad { truth.hidden.add(disk) } else { truth.hidden.swap_remove(disk) }
     answer
@@ -169,8 +192,10 @@ BusyMirror is Mirror {
       return answer
     }
 
-    // Rules 1 and 2. Nor is a good copy put at risk by a write that it doesn't need.
-    expect @truths[stamp.block].written == copy bytes
+    // Rules 1, 2 and 11. Nor is a good copy put at risk by a write that it doesn't need.
+    can_old_bytes_pass = @has_own_checksums and @drop_chance > 0.0
+    expect @truths[stamp.block].written == copy bytes or can_old_bytes_pass
+    expect @passed == [copy bytes]
     expect @truths[stamp.block].seen_bad.has(disk)
     @truths[stamp.block].seen_bad.swap_remove(disk)
     @truths[stamp.block].hidden.swap_remove(disk)
@@ -246,7 +271,7 @@ fn checked_tick(edit patrol: Scrubber, edit busy: BusyMirror) -> Bool {
     expect budget - foreground < patrol.shape.disks
   }
 
-  // Rules 5, 8 and 12. The tick reports just what happened, and leaves no damage that it read
+  // Rules 5, 8, 11 and 12. The tick reports just what happened, and leaves no damage that it read
   // unanswered, except in a block that it's still reading.
   expect tick.findings == busy.due and not busy.is_check_ending
   expect patrol.report.all_passes == busy.tally
@@ -295,6 +320,7 @@ test "the rules hold whatever the mirror's other users do" (seed: u64) {
     rng,
     busyness,
     drop_chance,
+    has_own_checksums: each(false, true),
     restart_chance,
   }
 
