@@ -187,3 +187,21 @@ test "the tick after a short one finishes its check, and splits no other" {
     expect patrol.tick(foreground) == Tick { reads }
   }
 }
+
+test "short ticks between longer ones don't hide a dead copy" {
+  var disks = full_mirror(64), patrol = Scrubber(disks.shape, four_reads)
+  disks.damage(2, 1, :dead)
+  for number in 1..=128 {
+    write_every_block(edit disks)
+    is_short = number % 2 == 1
+    tick = with Mirror = edit disks {
+      patrol.tick(foreground: if is_short { 3 } else { 0 })
+    }
+
+    findings: List<Finding> = if number == 4 { [:unmended(Spot { disk: 2, block: 1 })] } else { [] }
+    expect tick.findings == findings
+    expect tick.reads == (if is_short { 0 } else { 3 }) and tick.completed_pass == (number == 128)
+  }
+
+  expect patrol.report.latest_pass == Tally { reads: 192, checked: 64, unmended: 1 }
+}
