@@ -147,6 +147,30 @@ pub fn finish_pass(edit patrol: Scrubber, foreground: Size) {
   }
 }
 
+// Makes a tick that has room for a whole check, and then these calls.
+pub fn tick_with_room(edit patrol: Scrubber, foreground: Size, calls: [Call]) {
+  proved require patrol.options.whole_checks and not patrol.is_paused
+  proved require patrol.options.read_budget - foreground >= patrol.shape.disks
+
+  // It takes more than 16 short ticks to leave a check half done, where a write could spoil it.
+  claim if count_short(calls, old patrol) <= 16 { patrol.checker.check is none }
+
+  _ = patrol.tick(foreground)
+  for call in calls {
+    match call {
+      :tick(traffic) => _ = patrol.tick(traffic)
+      :pause => patrol.pause()
+      :resume => patrol.resume()
+    }
+  }
+}
+
+spec fn count_short(calls: [Call], patrol: Scrubber) -> Int {
+  calls.count(call => {
+    call is :tick(foreground) and 0 < patrol.options.read_budget - foreground < patrol.shape.disks
+  })
+}
+
 // Takes a checkpoint, and returns the scrubber that's restored from its bytes.
 pub fn restarted(patrol: Scrubber, mirror_number: Int, options: Options) -> Scrubber {
   proved require patrol.is_in_place()

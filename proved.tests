@@ -42,3 +42,14 @@ test "the functions that are proved do complete passes across restarts and crash
 
   expect patrol.report.completed_passes == 2 and patrol.report.all_passes.reads == 6
 }
+
+test "the 17th short tick after one with room does leave a check half done" {
+  var disks = SimulatedMirror(Shape { disks: 2, blocks: 3, block_size: 4 })
+  disks.write(1, "data")
+  var patrol = Scrubber(disks.shape, Options { read_budget: 2, whole_checks: true })
+  with Mirror = edit disks {
+    tick_with_room(edit patrol, 0, List.filled(17, Call.tick(1)))
+  }
+
+  expect patrol.checker.check is not none
+}

@@ -199,12 +199,15 @@ test "with whole checks, writes between ticks hide no dead copy and cost no read
   whole = with Mirror = edit disks { quiet.tick() }
 
   var patrol = Scrubber(shape, Options { ..options, whole_checks: true })
-  var findings = List<Finding>()
+  var findings = List<Finding>(), short_ticks = 0
+  crowding = each(0.2, 0.9)
   while patrol.report.completed_passes == 0 {
     for block in written { disks.write(block, rng.bytes(4)) }
 
-    // Traffic leaves either room for a check or no reads at all.
-    room = if rng.chance(0.2) { 0 } else { shape.disks + rng.below(12) }
+    // Traffic leaves any number of reads, but at most 16 short ticks come before one with room.
+    is_crowded = short_ticks < 16 and rng.chance(crowding)
+    room = if is_crowded { rng.below(shape.disks) } else { shape.disks + rng.below(12) }
+    short_ticks = if is_crowded { short_ticks + Int(room > 0) } else { 0 }
     tick = with Mirror = edit disks { patrol.tick(max(options.read_budget - room, 0)) }
     findings.extend(tick.findings)
   }
