@@ -1,8 +1,5 @@
 # Notes
 
-## Open questions
-- With `whole_checks` on, what should a tick do if it starts with some reads, but fewer than the mirror has disks? The ticket would have it end at once. But if my budget or my traffic made every tick that short, the pass would never end, against rule 6, and a tick can't know that a longer one will come. So for now it reads, and may split a check. If I'd rather have the pass wait, rule 6 has to change.
-
 ## Rules that must always hold
 They hold across restarts too. After a crash, the pass is the work up to its checkpoint and the work since the restore.
 1. My block is only ever overwritten with bytes that pass its checksum.
@@ -27,7 +24,8 @@ They hold across restarts too. After a crash, the pass is the work up to its che
 - Mends don't count against the read budget, and a mended copy isn't read back until the next pass.
 - Budget that a tick doesn't use isn't saved for later.
 - With `whole_checks` on, a tick ends as soon as it's between two checks with fewer reads left than the mirror has disks, even if the pass has only free blocks to go. The reads that it leaves aren't counted. The option is off by default.
-- A tick that starts with fewer reads than that, but at least one, still works on one check: the one that's under way, or else the next. Only such a tick splits a check.
+- A tick is short if it starts with fewer reads than that, but at least one. With `whole_checks` on, the first 16 short ticks wait: they don't touch the mirror or start a pass. A later one works on one check: the one that's under way, or else the next. Only such a tick splits a check.
+- A tick with room for a whole check starts the count of 16 again, and so does a restore. Nothing else does. A paused tick, or one with no reads, isn't counted.
 - On a mirror that nobody else changes, `whole_checks` only changes which tick a read falls in. A write during a tick can still overtake a check.
 - Foreground traffic may starve the scrubber, since the budget comes first.
 - A new scrubber starts a new pass. A pass only outlasts a restart of the program through a checkpoint.

@@ -58,7 +58,8 @@ By default, a tick uses all its reads, so it may stop between two copies of a bl
 **Turn it on if your writes come between ticks,** and the report shows overtaken checks or unverified blocks. Take three disks, a read budget of 4, and 64 blocks that are all written before every tick. Without the option, a pass makes 255 reads and leaves 21 blocks unverified. With it, a pass makes 192 and verifies them all.
 
 - **A pass may take more ticks.** The reads that a tick leaves aren't counted, and aren't saved for later. On a mirror that nobody else changes, a pass makes the same reads in the same order, and gives the same findings and report.
-- **Leave each tick a read for every disk, or none.** If `read_budget` less `foreground` is more than 0 but less than the number of disks, the tick still works on one check, and may leave it half done. Otherwise a run of such ticks could hold up the pass for good. If you'd rather have the pass wait, skip that tick.
+- **The first 16 short ticks wait.** A tick is *short* if `read_budget` less `foreground` is more than 0 but less than the number of disks. One that waits doesn't touch the mirror or start a pass. A tick with room for a whole check starts the count again, and so does a restore. A paused tick, or one with no reads, isn't counted.
+- **A longer run of short ticks can still split checks,** since a pass that's given reads has to end. From the 17th on, each works on one check, and may leave it half done. If you'd rather have the pass wait, skip those ticks.
 - **A write during a tick can still overtake a check.** If the second check doesn't fit, it comes first in the next tick, and is still the second.
 
 ## Carrying a pass across a restart
@@ -102,12 +103,12 @@ fn main() {
 - **Change the mirror's number when a disk is replaced.** The old checkpoint is then refused. Otherwise the pass would count blocks as covered that it never read on the new disk.
 - **Deal with a tick's findings before you store a later checkpoint,** which won't tell you of them again. After a crash, the report goes back to what it was at the checkpoint, and the work since is done again. But a search isn't repeated if the damage that started it has been mended, so what it had found in segments that were already covered waits for the next pass.
 - **A restored scrubber** has the same report, coverage, pause, place and search, and the read and skip budgets and the `whole_checks` that you give now.
-- **A check that had read only some copies starts over,** as the same first or second check. So if restarts always come before a check ends, they hold up the pass.
+- **A check that had read only some copies starts over,** as the same first or second check. So if restarts always come before a check ends, they hold up the pass. With `whole_checks`, that includes restarts that always come within the 16 short ticks that wait.
 - **A refusal** is the first of these that applies: `:damaged` if the bytes aren't a checkpoint, `:another_mirror` if the number or the shape differs, and `:another_layout` if `segment_blocks` or `region_segments` does.
 - **A checkpoint** takes at most 512 bytes plus two bits for each region, and holds no block's contents. Its checksum catches accidents, but forged bytes can misstate progress. Before you store one on the mirror, read the warning above.
 
 ## How it works
-- **It's polite.** A tick reads at most `read_budget` copies, less the `foreground` traffic that you tell it of. It can stop between two copies of a block, so even one spare read makes progress. With `whole_checks`, only a tick that's too short for any check stops there. `pause` and `resume` keep its place.
+- **It's polite.** A tick reads at most `read_budget` copies, less the `foreground` traffic that you tell it of. It can stop between two copies of a block, so even one spare read makes progress. With `whole_checks`, only a run of more than 16 short ticks stops there. `pause` and `resume` keep its place.
 - **It samples far and wide first.** Blocks are grouped into segments, and segments into regions. A pass checks one segment of every region before a second of any, and goes from coarse to fine, as in 0, 4, 2, 6, 1, 5, 3, 7.
 - **It searches around damage.** It then works outward from the bad segment until it has checked that region and the two beside it, and follows any more damage that it meets.
 - **It's small.** It keeps two bits for each region, and two block buffers. With the default options and 4 KiB blocks, a segment is 1 MiB, a region is 128 MiB, and the bits for 16 TiB take 32 KiB.
@@ -158,7 +159,7 @@ Of the two together (sharing.stet):
 - **A repair never lands on a newer write,** even if others write, free and damage blocks between any two of the scrubber's calls. If a mend changes anything, then nobody has written or freed the block since it got the stamp that the bad copy was tested against, and the bytes pass the checksum that the block has at that moment.
 
 ### Where the proofs stop
-- **Nothing limits how many blocks are left unverified.** If some ticks have fewer reads than there are disks, `whole_checks` can leave more unverified than having it off does, even every block in every pass (REVIEWS.md). To avoid that, skip those ticks.
+- **Nothing limits how many blocks are left unverified.** In a run of more than 16 short ticks, `whole_checks` can leave more unverified than having it off does. To avoid that, skip those ticks.
 - **After a crash, it isn't proved that you're told again of damage** that was found since the checkpoint. What a search had found may wait for the next pass.
 - **Restarts can hold up a pass.** It's only proved to end once they stop.
 - **A forged checkpoint is taken at its word.** It can make a pass skip blocks and call them covered, or call a block unverified after one check.

@@ -141,6 +141,7 @@ pub fn finish_pass(edit patrol: Scrubber, foreground: Size) {
       patrol.work_left().3,
       patrol.work_left().4,
       patrol.work_left().5,
+      patrol.work_left().6,
     )
 
     if patrol.tick(foreground).completed_pass { return }
@@ -156,7 +157,11 @@ pub fn tick_with_room(edit patrol: Scrubber, foreground: Size, calls: [Call]) {
   claim if count_short(calls, old patrol) <= 16 { patrol.checker.check is none }
 
   _ = patrol.tick(foreground)
-  for call in calls {
+  for at, call in calls {
+    invariant patrol.options == old patrol.options and patrol.shape == old patrol.shape
+    invariant patrol.waits_left >= 16 - count_short(calls[..at], old patrol)
+    invariant if count_short(calls[..at], old patrol) <= 16 { patrol.checker.check is none }
+
     match call {
       :tick(traffic) => _ = patrol.tick(traffic)
       :pause => patrol.pause()

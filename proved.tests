@@ -45,7 +45,7 @@ test "the functions that are proved do complete passes across restarts and crash
 
 test "the 17th short tick after one with room does leave a check half done" {
   var disks = SimulatedMirror(Shape { disks: 2, blocks: 3, block_size: 4 })
-  disks.write(1, "data")
+  for block in 0..3 { disks.write(block, "data") }
   var patrol = Scrubber(disks.shape, Options { read_budget: 2, whole_checks: true })
   with Mirror = edit disks {
     tick_with_room(edit patrol, 0, List.filled(17, Call.tick(1)))

@@ -32,10 +32,14 @@ pub data Options {
   region_segments: PowerOfTwo = 128,
 
   // Whether a tick leaves its last reads unused if they're too few for all the copies of a block.
-  // Then a write between ticks spoils no check. But a tick that has too few reads from the start
-  // still splits one, so that the pass goes on.
+  // Then a write between ticks spoils no check. A short tick, which has too few reads from the
+  // start, waits. But after 16 of those with no longer one, they split checks, so that the pass
+  // goes on.
   whole_checks: Bool = false,
 }
+
+// How many short ticks wait for one that has room for a whole check.
+const most_waits = 16
 
 pub data Tick {
   reads: Size = 0,
@@ -59,6 +63,10 @@ pub type Scrubber {
   // What `offset` was when it last went back for a second check, so that no block gets a third.
   rewound_from: Size = 0,
   is_segment_damaged: Bool = false,
+
+  // How many more short ticks will wait. A checkpoint leaves this out, so a restore starts it
+  // again.
+  internal readonly waits_left: Size = most_waits,
 }
   claim @checker.disks == @shape.disks
   claim @route.segments == @shape.blocks.ceil_div(@options.segment_blocks)
@@ -85,7 +93,7 @@ pub type Scrubber {
 pub fn Scrubber.new(shape: Shape, options: Options = Options {}) -> Scrubber {
   claim result.shape == shape and result.options == options
   claim result.is_between_passes() and result.is_in_place() and not result.is_paused
-  claim result.report.is_in_range(shape.blocks)
+  claim result.report.is_in_range(shape.blocks) and result.waits_left == 16
 
   segments = shape.blocks.ceil_div(options.segment_blocks)
   Scrubber {
@@ -118,6 +126,20 @@ pub fn Scrubber.tick(edit self, foreground: Size = 0) -> Tick uses mirror.Mirror
   claim result.reads == Mirror.read.calls.size
   claim if old @is_paused or foreground >= old @options.read_budget {
     Mirror.read never called and Mirror.mend never called and Mirror.first_allocated never called
+  }
+
+  // With whole checks, the first 16 short ticks wait, and do nothing else. Only a tick that has
+  // room for a check starts that count again.
+  spec may_read = not old @is_paused and foreground < old @options.read_budget
+  spec has_room = old @options.read_budget - foreground >= old @shape.disks
+  spec waits = old @options.whole_checks and may_read and not has_room and old @waits_left > 0
+  claim @waits_left == if may_read and has_room { 16 } else { old @waits_left - Int(waits) }
+  claim if waits {
+    Mirror.read never called and Mirror.mend never called and Mirror.first_allocated never called
+  }
+
+  claim if waits {
+    identical(self, Scrubber { ..old self, waits_left: @waits_left }) and result == Tick {}
   }
 
   // Only bytes that pass the block's checksum are written, and only under the stamp that the mirror
@@ -168,17 +190,17 @@ pub fn Scrubber.tick(edit self, foreground: Size = 0) -> Tick uses mirror.Mirror
 
   // The report counts just the blocks that were named as unverified.
   spec named = count_unverified(result.findings)
-  spec starts_pass =
-    (old @route).is_finished() and not old @is_paused and foreground < old @options.read_budget
+  spec starts_pass = (old @route).is_finished() and may_read and not waits
   claim @report.all_passes.unverified == old @report.all_passes.unverified + named
   claim @report.latest_pass.unverified
     == named + if starts_pass { 0 } else { old @report.latest_pass.unverified }
 
-  // It only stops short of its budget at the end of a pass, when it has used up its skips, or when
-  // it has made some reads and has too few left for a whole check that the caller asked for.
+  // Unless it waits, it only stops short of its budget at the end of a pass, when it has used up
+  // its skips, or when it has made some reads and has too few left for a whole check that the
+  // caller asked for.
   spec unused = old @options.read_budget - foreground - result.reads
   claim Scrubber.step.calls.size <= result.reads + old @options.skip_budget
-  claim if not old @is_paused and unused > 0 {
+  claim if not old @is_paused and not waits and unused > 0 {
     result.completed_pass
       or Scrubber.step.calls.size == result.reads + old @options.skip_budget
       or (@options.whole_checks
@@ -189,16 +211,15 @@ pub fn Scrubber.tick(edit self, foreground: Size = 0) -> Tick uses mirror.Mirror
 
   // With whole checks, a tick only leaves a check half done if it had too few reads for one, and
   // gave them all to that check.
-  spec may_read = not old @is_paused and foreground < old @options.read_budget
-  claim if @options.whole_checks and may_read and @checker.check is not none {
+  claim if @options.whole_checks and may_read and not waits and @checker.check is not none {
     unused == 0 and @checker.copies_read() == (old @checker).copies_read() + result.reads
   }
 
   // So after a tick that has room for a check, there's none for a write to spoil.
-  spec has_room = old @options.read_budget - foreground >= old @shape.disks
   claim if @options.whole_checks and may_read and has_room { @checker.check is none }
 
-  // A tick that may read gets nearer to the end of the pass, and any other changes nothing.
+  // A tick that may read gets nearer to the end of the pass, if only by using up a wait, and any
+  // other changes nothing.
   claim terminates
   claim @is_paused == old @is_paused
   claim if old @is_paused or foreground >= old @options.read_budget {
@@ -210,6 +231,13 @@ pub fn Scrubber.tick(edit self, foreground: Size = 0) -> Tick uses mirror.Mirror
   var tick = Tick {}, skips = 0
   allowance = @options.read_budget - foreground
   if @is_paused or allowance <= 0 { return tick }
+  if allowance >= @shape.disks {
+    @waits_left = most_waits
+  } else if @options.whole_checks and @waits_left > 0 {
+    @waits_left -= 1
+    return tick
+  }
+
   if @route.is_finished() { @start_pass() }
 
   while tick.reads < allowance
@@ -221,7 +249,8 @@ pub fn Scrubber.tick(edit self, foreground: Size = 0) -> Tick uses mirror.Mirror
     invariant @checker.has_dropped_nothing_since(old @checker, tick.findings)
     invariant @checker.suspects_only_damage_since(old @checker)
     invariant if @checker.check is some(check) { (old @checker).was_given(check.stamp) }
-    invariant (tick.reads + skips == 0 and identical(self, old self))
+    invariant (tick.reads + skips == 0
+        and identical(self, Scrubber { ..old self, waits_left: @waits_left }))
       or @route.is_finished()
       or @is_further_than(old self)
     invariant Scrubber.step.calls.size == tick.reads + skips
@@ -295,6 +324,7 @@ pub fn Scrubber.restore(
     result.shape == shape
       and result.options == options
       and result.checker.check is none
+      and result.waits_left == 16
       and result.is_in_place()
       and result.report.is_in_range(shape.blocks)
   }
@@ -622,11 +652,19 @@ spec fn count_unverified(findings: [Finding]) -> Int {
 }
 
 // What the pass has left to do, from coarse to fine. A part may only grow if one before it shrinks.
-internal spec fn Scrubber.work_left(self) -> (Int, Int, Int, Int, Int, Int) {
+internal spec fn Scrubber.work_left(self) -> (Int, Int, Int, Int, Int, Int, Int) {
   copies = if @checker.check is some(check) { @shape.disks - check.next_disk } else { 0 }
   rewinds = max(@shape.blocks - @rewound_from, 0)
   blocks = max(@shape.blocks - @offset, 0)
-  (Int(@route.is_finished()), @route.steps_left(), @route.search_left(), rewinds, blocks, copies)
+  (
+    Int(@route.is_finished()),
+    @route.steps_left(),
+    @route.search_left(),
+    rewinds,
+    blocks,
+    copies,
+    @waits_left,
+  )
 }
 
 spec fn Scrubber.is_further_than(self, earlier: Scrubber) -> Bool {

@@ -1,7 +1,7 @@
 // Checks the rules in NOTES.md on a mirror that others write, free and damage at any moment, even
 // between two calls that the scrubber makes for the same block. The program may be restarted too.
 import random
-import scrubber { Finding, Options, Scrubber, Spot, Tally }
+import scrubber { Finding, Options, Scrubber, Spot, Tally, Tick }
 import scrubber/mirror { Mirror, Shape, Stamp, checksum }
 import scrubber/simulator { SimulatedMirror }
 import ./helpers { leave_with, with_own_checksum }
@@ -51,6 +51,9 @@ type BusyMirror {
 
   owed_second_check: Size? = none,  // The block whose first check was just overtaken.
   is_second_check: Bool = false,
+
+  // How many there have been since a restart, or a tick with room for a check.
+  short_ticks: Int = 0,
 
   restart_chance: F64,
   next_disk: Int = 0,        // The copy after the one that was last read.
@@ -231,6 +234,7 @@ fn restart(edit patrol: Scrubber, edit busy: BusyMirror) {
   }
 
   patrol = restored
+  busy.short_ticks = 0
   if busy.is_mid_block { busy.abandon_check() }
   if busy.rng.chance(0.3) {
     busy.repair(busy.rng.below(patrol.shape.disks), busy.last_block)
@@ -266,9 +270,16 @@ fn checked_tick(edit patrol: Scrubber, edit busy: BusyMirror) -> Bool {
   expect busy.reads == tick.reads
   expect busy.reads <= if patrol.is_paused { 0 } else { max(budget - foreground, 0) }
 
-  // With whole checks, only a tick that's too short for one leaves one half done.
-  if patrol.options.whole_checks and not patrol.is_paused and busy.is_mid_block {
-    expect budget - foreground < patrol.shape.disks
+  // With whole checks, the first 16 short ticks wait, and only a later one leaves a check half
+  // done.
+  if patrol.options.whole_checks and not patrol.is_paused {
+    is_short = budget - foreground < patrol.shape.disks
+    if foreground < budget {
+      busy.short_ticks = if is_short { busy.short_ticks + 1 } else { 0 }
+    }
+
+    if is_short and busy.short_ticks <= 16 { expect tick == Tick {} }
+    if busy.is_mid_block { expect is_short and busy.short_ticks > 16 }
   }
 
   // Rules 5, 8, 11 and 12. The tick reports just what happened, and leaves no damage that it read

@@ -51,6 +51,13 @@ fn copies_of(blocks: [Size]) -> List<Spot> {
   blocks.flat_map(block => List.filled_by(3, disk => Spot { disk, block }))
 }
 
+// Makes so many ticks, none of which may touch the mirror or change the report.
+fn expect_waits(edit patrol: Scrubber, ticks: Size, foreground: Size = 0) {
+  before = (patrol.report, Mirror.first_allocated.calls.size, Mirror.read.calls.size)
+  for _ in 0..ticks { expect patrol.tick(foreground) == Tick {} }
+  expect (patrol.report, Mirror.first_allocated.calls.size, Mirror.read.calls.size) == before
+}
+
 test "the option is off by default" { expect not Options {}.whole_checks }
 
 test "a tick leaves a read unused rather than split a check" {
@@ -175,7 +182,8 @@ test "a pass ends even if the budget or the traffic never leaves room for a whol
   var disks = full_mirror(2)
   var patrol = Scrubber(disks.shape, Options { read_budget: foreground + room, whole_checks: true })
   disks.damage(0, 1, :unreadable)
-  expect reads_of(run_pass(edit patrol, edit disks, do_nothing, foreground)) == reads
+  expect reads_of(run_pass(edit patrol, edit disks, do_nothing, foreground))
+    == List.filled(16, 0) + reads
   expect "{patrol.report}" == "2 of 2 blocks covered in 6 reads: 1 mended, 0 unmended, 0 lost"
 }
 
@@ -183,6 +191,7 @@ test "the tick after a short one finishes its check, and splits no other" {
   (foreground, reads) = each((254, 1), (253, 1), (252, 4), (250, 4), (0, 256))
   var disks = full_mirror(100), patrol = Scrubber(disks.shape, Options { whole_checks: true })
   with Mirror = edit disks {
+    expect_waits(edit patrol, 16, foreground: 254)
     expect patrol.tick(foreground: 254) == Tick { reads: 2 }
     expect patrol.tick(foreground) == Tick { reads }
   }
@@ -204,4 +213,53 @@ test "short ticks between longer ones don't hide a dead copy" {
   }
 
   expect patrol.report.latest_pass == Tally { reads: 192, checked: 64, unmended: 1 }
+}
+
+const two_reads = Options { read_budget: 2, whole_checks: true }
+
+test "only the first 16 short ticks wait, even if a pass ends after them" {
+  whole_checks = each(true, false)
+  var disks = full_mirror(1), patrol = Scrubber(disks.shape, Options { ..two_reads, whole_checks })
+  with Mirror = edit disks {
+    if whole_checks { expect_waits(edit patrol, 16) }
+    expect patrol.tick() == Tick { reads: 2 }
+    expect patrol.tick() == Tick { reads: 1, completed_pass: true }
+    expect patrol.tick() == Tick { reads: 2 }
+  }
+}
+
+test "a restore starts the count of short ticks again" {
+  var disks = full_mirror(1), patrol = Scrubber(disks.shape, two_reads)
+  with Mirror = edit disks {
+    expect_waits(edit patrol, 10)
+    patrol = Scrubber.restore(patrol.checkpoint(7), 7, patrol.shape, two_reads)
+    expect_waits(edit patrol, 16)
+    expect patrol.tick() == Tick { reads: 2 }
+  }
+}
+
+test "a tick with room starts the count again, and one that's paused or has no reads isn't counted" {
+  var disks = full_mirror(4), patrol = Scrubber(disks.shape, four_reads)
+  (is_paused, foreground) = each((false, 4), (true, 3), (true, 0))
+  with Mirror = edit disks {
+    expect_waits(edit patrol, 10, foreground: 3)
+    if is_paused { patrol.pause() }
+    expect_waits(edit patrol, 5, foreground)
+    patrol.resume()
+    expect_waits(edit patrol, 6, foreground: 3)
+    expect patrol.tick(foreground: 3) == Tick { reads: 1 }
+    expect patrol.tick() == Tick { reads: 2 }
+    expect_waits(edit patrol, 16, foreground: 3)
+    expect patrol.tick(foreground: 3) == Tick { reads: 1 }
+  }
+}
+
+test "a tick that waits doesn't start the next pass" {
+  var disks = full_mirror(1), patrol = Scrubber(disks.shape, four_reads)
+  with Mirror = edit disks {
+    expect patrol.tick() == Tick { reads: 3, completed_pass: true }
+    expect_waits(edit patrol, 16, foreground: 3)
+  }
+
+  expect patrol.has_covered(0) and patrol.report.latest_pass.reads == 3
 }
