@@ -160,14 +160,24 @@ fn Checker.settle(self, stamp: Stamp, edit findings: List<Finding>) -> Verdict {
   }
 
   claim every finding in findings { (old findings).has(finding) or finding is not :unverified(_) }
+  claim if @has_conflict and not result.is_overtaken {
+    findings == old findings + [:conflict(stamp.block)] and result is :damaged
+  } else {
+    findings.has(:conflict(stamp.block)) == (old findings).has(:conflict(stamp.block))
+  }
 
   block = stamp.block
 
   // Without this, a write in the middle of the check would look like damage, a conflict or a loss.
   // Or if a disk had dropped it, that disk's old bytes would look healthy.
   if Mirror.first_allocated(block, block + 1) != stamp { return :overtaken }
-  if @has_conflict or not @has_good {
-    findings.push(if @has_conflict { :conflict(block) } else { :lost(block) })
+  if @has_conflict {
+    findings.push(:conflict(block))
+    return :damaged
+  }
+
+  if not @has_good {
+    findings.push(:lost(block))
     return :damaged
   }
 
@@ -197,20 +207,6 @@ internal spec fn Checker.suspects_nothing(self) -> Bool { @check is none or @bad
 // Whether a copy was bad when it was read, either since this state or in the check that it was in.
 internal spec fn Checker.has_met_damage(self, disk: Size, stamp: Stamp) -> Bool {
   @suspects(disk, stamp) or read_passes(disk, stamp, _) returned false
-}
-
-// Whether a copy with these bytes has passed, either since this state or as the first to pass in
-// the check that it was in.
-spec fn Checker.has_met_copy(self, stamp: Stamp, bytes: [u8]) -> Bool {
-  (@check?.stamp == stamp and @has_good and @good == bytes)
-    or any read_passes(_, tested, held) returned true { tested == stamp and held == bytes }
-}
-
-// The same, for two copies that differ.
-spec fn Checker.has_met_conflict(self, stamp: Stamp) -> Bool {
-  (@check?.stamp == stamp and @has_conflict) or any read_passes(_, tested, held) returned true {
-    tested == stamp and any other: List<u8> { other != held and @has_met_copy(stamp, other) }
-  }
 }
 
 // Whether two of the copies that were read differ, though both have the stamp's checksum.
@@ -272,10 +268,6 @@ internal spec fn Checker.suspects_only_damage_since(self, earlier: Checker) -> B
       if @suspects(disk, stamp) { earlier.has_met_damage(disk, stamp) }
     }
   }
-    and if @check is some(check) {
-      (not @has_good or earlier.has_met_copy(check.stamp, @good))
-        and (not @has_conflict or earlier.has_met_conflict(check.stamp))
-    }
 }
 
 internal spec fn Checker.is_true(self, finding: Finding) -> Bool {
@@ -290,8 +282,9 @@ internal spec fn Checker.is_true(self, finding: Finding) -> Bool {
       stamp.block == block and every disk in 0..@disks { @has_met_damage(disk, stamp) }
     }
     :unverified(block) => any stamp: Stamp { stamp.block == block and is_outdated(stamp) }
-    :conflict(block) => any Mirror.first_allocated(_, _) returned some(stamp) {
-      stamp.block == block and @has_met_conflict(stamp)
+    // `check_block`, in proved.stet, says which reads bring a check to this.
+    :conflict(block) => any Checker.settle(settled, stamp, _) returned :damaged {
+      stamp.block == block and settled.has_conflict
     }
   }
 }

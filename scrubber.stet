@@ -420,6 +420,11 @@ fn Scrubber.step(edit self, edit findings: List<Finding>) -> Bool {
   claim if not result { old @checker.check is none and @checker.check is none }
   claim @checker.check is none or @checker.copies_read() == (old @checker).copies_read() + 1
 
+  // The type claims this too, but the proof in sharing.stet would run out of steps in showing it.
+  claim if @checker.check is some(check) {
+    @offset > 0 and check.stamp.block == @unchecked().start - 1
+  }
+
   if @checker.check is none { @find_block() }
   has_block = @checker.check is not none
   if has_block { @read_next(edit findings) }
