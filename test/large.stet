@@ -38,6 +38,28 @@ fn scrub_full_disks() {
   }
 }
 
+// Every block ends in its own checksum, and one disk or the other is left with an older version.
+fn scrub_conflicts() {
+  shape = Shape { disks: 2, blocks: 1 << 16, block_size }
+  var disks = SimulatedMirror(shape)
+  versions = List.filled_by(2, version => {
+    var bytes = List.filled(block_size - 4, u8(version))
+    bytes.put_le32(checksum(bytes))
+    bytes
+  })
+
+  for block in 0..shape.blocks {
+    disks.write(block, versions[1])
+    stamp = disks.stamp(block) else panic("it was just written")
+    with Mirror = edit disks { _ = Mirror.mend(block % 2, stamp, versions[0]) }
+  }
+
+  tally = with Mirror = edit disks { timed_pass("2 x 256 MiB, all in conflict", shape) }
+  if tally != (Tally { reads: 2 * shape.blocks, checked: shape.blocks, conflicts: shape.blocks }) {
+    panic("a conflict was missed, or reported twice")
+  }
+}
+
 // A mirror too large to store. One block in each `spacing` is allocated, from `first` on, and holds
 // zeros. Its second disk is dead.
 type SparseMirror { first: Size = 0, spacing: Int, zeros_checksum: u32 }
@@ -134,6 +156,7 @@ fn restart_sparse_disks() {
 
 fn main() {
   scrub_full_disks()
+  scrub_conflicts()
   scrub_sparse_disks()
   scrub_with_whole_checks()
   restart_full_disks()
