@@ -105,7 +105,7 @@ fn main() {
 - **A restored scrubber** has the same report, coverage, pause, place and search, and the read and skip budgets and the `whole_checks` that you give now.
 - **A check that had read only some copies starts over,** as the same first or second check. So if restarts always come before a check ends, they hold up the pass. With `whole_checks`, that includes restarts that always come within the 16 short ticks that wait.
 - **A refusal** is the first of these that applies: `:damaged` if the bytes aren't a checkpoint, `:another_mirror` if the number or the shape differs, and `:another_layout` if `segment_blocks` or `region_segments` does.
-- **A checkpoint** takes at most 512 bytes plus two bits for each region, and holds no block's contents. Its checksum catches accidents, but forged bytes can misstate progress. Before you store one on the mirror, read the warning above.
+- **A checkpoint** takes at most 512 bytes plus two bits for each region, and holds no block's contents. Its checksum catches accidents, but forged bytes can misstate progress. Before you store one on the mirror, read the warning above. One from an earlier release still opens, with no conflicts counted, but a release from before conflicts refuses today's as damaged.
 
 ## How it works
 - **It's polite.** A tick reads at most `read_budget` copies, less the `foreground` traffic that you tell it of. It can stop between two copies of a block, so even one spare read makes progress. With `whole_checks`, only a run of more than 16 short ticks stops there. `pause` and `resume` keep its place.
@@ -130,21 +130,24 @@ Provide the three operations of the port in mirror.stet, as simulator.stet does.
 A *check* reads every copy of one block, and tests each against the *stamp* that the block had when the check began, which is its checksum and generation. If the block turns out to have been written or freed since, the check is *overtaken*. A tick is *active* if the scrubber isn't paused and foreground traffic leaves it at least one read.
 
 With any mirror, whatever it answers:
-- **The budget.** A tick never makes more reads than foreground traffic has left of the budget that you chose. An active tick uses them all, unless it completes a pass or uses up its `skip_budget`. With `whole_checks`, it may also stop after a check, once it has fewer reads left than there are disks.
-- **Whole checks.** With that option on, an active tick that starts with a read for every disk leaves no check half done. A shorter tick may, but only after giving that check all its reads.
+- **The budget.** A tick never makes more reads than foreground traffic has left of the budget that you chose. An active tick uses them all, unless it completes a pass or uses up its `skip_budget`. With `whole_checks`, it may also wait, or stop after a check once it has fewer reads left than there are disks.
+- **Whole checks.** With that option on, an active tick that starts with a read for every disk leaves no check half done. It then takes more than 16 short ticks to leave one (proved.stet), and such a tick gives that check all its reads.
+- **Short ticks wait,** with that option on, just when they're among the first 16 since a new or restored scrubber, or an active tick with room for a check. One that waits doesn't touch the mirror, and changes nothing but that count.
 - **Pauses.** A tick that isn't active changes nothing, and doesn't touch the mirror. `pause` and `resume` change nothing but `is_paused`.
 - **What's written.** A copy is only mended if it failed its check, and only with bytes that pass the block's checksum. The mend carries the stamp that the check began with, which the mirror has just confirmed.
+- **Conflicts.** A check only writes once it has read every copy, and never if two of them pass but differ. It gives a `conflict` finding just when two do and it isn't overtaken, and then gives no other (proved.stet).
+- **Every verdict is confirmed.** A check counts as overtaken, even if every copy passed, unless the mirror says after the last read that the block still has its stamp (proved.stet).
 - **Coverage.** A completed pass has asked to read every copy of every block, apart from blocks that the mirror said were free during that pass, whatever ticks and pauses it took (proved.stet).
-- **Damage is answered.** Each copy that a completed pass couldn't read, or that failed its checksum, is in the pass's findings as mended, unmended or part of a lost block. The exception is a block that the mirror showed to have been written or freed during the pass.
+- **Damage is answered.** Each copy that a completed pass couldn't read, or that failed its checksum, is in the pass's findings as mended, unmended or part of a block that's lost or in conflict. The exception is a block that the mirror showed to have been written or freed during the pass.
 - **A failed copy's block is named, however busy it is.** If a copy failed in a completed pass, one of the pass's findings names that block, unless the copy passed a later check or the mirror later said that the block was free (proved.stet).
 - **An overtaken check is followed up.** A check that ends reports every copy that failed, unless the mirror shows that it was overtaken. The scrubber then either goes back to that block or names it as unverified.
 - **It takes two.** A block is only called unverified if two checks of it in a row were overtaken.
 - **The count of unverified blocks** goes up in each tick by the number of those findings, for the latest pass and for all passes. A new pass starts its own count from 0.
-- **Findings are true.** A copy is only called mended or unmended if the mirror said so. A block is only called lost if every copy failed under one stamp, which the mirror confirmed after the last read.
-- **A pass ends.** Every active tick brings it nearer to its end, with `whole_checks` on or off, so it can't go on forever (proved.stet). This assumes that the mirror's operations return, and doesn't rule out a panic.
+- **Findings are true.** A copy is only called mended or unmended if the mirror said so. A block is only called lost if every copy failed under one stamp, which the mirror confirmed after the last read. It's only called in conflict if a check of it ended with one.
+- **A pass ends.** Every active tick brings it nearer to its end, if only by using up one of the 16 waits, with `whole_checks` on or off, so it can't go on forever (proved.stet). This assumes that the mirror's operations return, and doesn't rule out a panic.
 
 Of checkpoints, with any mirror:
-- **A restore gives the scrubber back.** A checkpoint's bytes restore to the same report, pause, coverage, place and search, with the options that you give. Only a check that was under way starts over, and a second check is still the second.
+- **A restore gives the scrubber back.** A checkpoint's bytes restore to the same report, pause, coverage, place and search, with the options that you give. Only a check that was under way and the count of short ticks start over, and a second check is still the second.
 - **A scrubber's own checkpoint is only refused** for another mirror, or else for another layout, and always is for those. This assumes that its counts are from 0 to 2^62 - 1.
 - **Coverage holds across restarts and crashes.** A restored scrubber has covered just the blocks that the original had. A completed pass has asked to read every copy of every block that the mirror didn't call free, however often it went back to its latest checkpoint (proved.stet).
 - **A failed copy's block is still named after a restart that loses no ticks,** even if the restart cut its check short. Findings are true, and a copy is only mended if it failed, with bytes that pass its checksum (proved.stet).
@@ -156,9 +159,11 @@ Of the simulated mirror:
 - A write stores its bytes on each disk whose spot isn't dead, and a read returns what's held. `damage` and `mend` change only the one copy, and a mend whose stamp isn't the current one changes nothing.
 
 Of the two together (sharing.stet):
-- **A repair never lands on a newer write,** even if others write, free and damage blocks between any two of the scrubber's calls. If a mend changes anything, then nobody has written or freed the block since it got the stamp that the bad copy was tested against, and the bytes pass the checksum that the block has at that moment.
+- **A repair never lands on a write that came since its check began,** even if others write, free and damage blocks between any two of the scrubber's calls. If a mend changes anything, then nobody has written or freed the block since it got the stamp that the bad copy was tested against, and the bytes pass the checksum that the block has at that moment.
+- **A check only passes a block as healthy** if nobody has written or freed it since it got the stamp that the check began with, even with the same bytes.
 
 ### Where the proofs stop
+- **A good copy is one that passes CRC-32C.** Old bytes or damage with the same checksum are only noticed if a different copy passes too. Otherwise they can be copied over a newer write, as the warning above says.
 - **Nothing limits how many blocks are left unverified.** In a run of more than 16 short ticks, `whole_checks` can leave more unverified than having it off does. To avoid that, skip those ticks.
 - **After a crash, it isn't proved that you're told again of damage** that was found since the checkpoint. What a search had found may wait for the next pass.
 - **Restarts can hold up a pass.** It's only proved to end once they stop.
@@ -166,18 +171,19 @@ Of the two together (sharing.stet):
 - With your own mirror, it's up to you that `mend` refuses an old stamp, and that `first_allocated` passes over no allocated block and never sees half a write.
 - Coverage is in two claims: the scrubber only skips what the mirror calls free, and the simulator only calls free what is. The two together are only tested.
 - The claims count overtaken checks, and not writes. That one write can't overtake two checks is only tested. So is that a block gets no third check in a row.
-- "Damage is answered" and the proof in sharing.stet are of a pass with no restarts. tests/busy.tests checks both with them.
+- "Damage is answered" and the proof about repairs are of a pass with no restarts. tests/busy.tests checks both with them.
+- The claims on conflicts, confirmed verdicts and healthy blocks are of one check, from its start to its verdict. That each conflict then reaches its tick's findings is only tested.
 - A mended copy isn't read back until the next pass, so "mended" is only the mirror's word.
-- A good copy is one that passes CRC-32C, so damage that leaves the checksum the same isn't noticed.
 - The simulator's claims are in terms of `peek` and `stamp`. What each kind of damage does to its copy is only tested.
 - The proofs take std and bitset as correct.
 
 ## What's only tested
-- The report's other numbers, its text and what `has_covered` says, the order of a tick's findings, and that nothing is reported twice, except by the second check of an overtaken block, or as unverified by a search that comes back to it. tests/busy.tests checks all but the text, and the rules above, after every tick, while writes, frees and damage come between any two of the scrubber's calls, and restarts between ticks.
+- The report's other numbers, its text and what `has_covered` says, the order of a tick's findings, and that nothing is reported twice, except by the second check of an overtaken block, or as unverified by a search that comes back to it. tests/busy.tests checks all but the text, and the rules above, after every tick, while writes, dropped writes, frees and damage come between any two of the scrubber's calls, and restarts between ticks.
 - That a pass leaves the same bytes as a plain scrub, and makes the same reads however it's paused or crowded out, with `whole_checks` on or off. And that restarts and crashes change nothing but what has to be read again (tests/plain.tests).
-- That with whole checks, and room for one in each active tick, writes between ticks hide no dead copy and cost no reads (tests/plain.tests). And that a tick with too few reads left doesn't go on over free blocks (tests/whole_checks.tests).
+- That with whole checks, and at most 16 short ticks between two that have room for one, writes between ticks hide no dead copy and cost no reads (tests/plain.tests). And that a tick with too few reads left doesn't go on over free blocks (tests/whole_checks.tests).
+- Which blocks have one checksum in every version, and that a count outside their own CRC-32C cures that (tests/dropped_writes.tests).
 - A checkpoint's size, that one from the first release still opens, that damaged bytes are refused, and that forged ones cause no panic in a later tick (checkpoint.tests and tests/restarts.tests).
-- The order of the patrol and the search, that damage starts a search and a mismatch that a write may explain doesn't, even if it leaves its block unverified, that a pass makes at most three visits to a segment, and the memory that it takes.
+- The order of the patrol and the search, that damage or a conflict starts a search and a mismatch that a write may explain doesn't, even if it leaves its block unverified, that a pass makes at most three visits to a segment, and the memory that it takes.
 
 ## What's checked at run time
 Indexes, sums and the range of a mirror's answers are checked at run time where they aren't proved. A block or a disk that's outside the mirror's shape is a panic.

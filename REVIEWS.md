@@ -1,4 +1,5 @@
 # Reviews
+Each review is as it was written. The ticket "Three ways that a bad copy goes unreported" has since dealt with bugs 1 to 3, and the owner has accepted the known gaps.
 
 ## 2027-01-07, of ba32e35
 Tried from a program that adds the package, as a user would:
