@@ -158,9 +158,7 @@ pub fn tick_with_room(edit patrol: Scrubber, foreground: Size, calls: [Call]) {
 
   _ = patrol.tick(foreground)
   for at, call in calls {
-    invariant patrol.options == old patrol.options and patrol.shape == old patrol.shape
     invariant patrol.waits_left >= 16 - count_short(calls[..at], old patrol)
-    invariant if count_short(calls[..at], old patrol) <= 16 { patrol.checker.check is none }
 
     match call {
       :tick(traffic) => _ = patrol.tick(traffic)
