@@ -195,7 +195,7 @@ BusyMirror is Mirror {
       return answer
     }
 
-    // Rules 1, 2 and 11. Nor is a good copy put at risk by a write that it doesn't need.
+    // Rules 1, 2 and 9. Nor is a good copy put at risk by a write that it doesn't need.
     can_old_bytes_pass = @has_own_checksums and @drop_chance > 0.0
     expect @truths[stamp.block].written == copy bytes or can_old_bytes_pass
     expect @passed == [copy bytes]
@@ -228,7 +228,7 @@ fn restart(edit patrol: Scrubber, edit busy: BusyMirror) {
   restored = Scrubber.restore(patrol.checkpoint(7), 7, patrol.shape, options)
   expect restored.report == patrol.report and restored.is_paused == patrol.is_paused
 
-  // Rule 9.
+  // Rule 3.
   for block in 0..patrol.shape.blocks {
     expect restored.has_covered(block) == patrol.has_covered(block)
   }
@@ -282,7 +282,7 @@ fn checked_tick(edit patrol: Scrubber, edit busy: BusyMirror) -> Bool {
     if busy.is_mid_block { expect is_short and busy.short_ticks > 16 }
   }
 
-  // Rules 5, 8, 11 and 12. The tick reports just what happened, and leaves no damage that it read
+  // Rules 5 and 7 to 10. The tick reports just what happened, and leaves no damage that it read
   // unanswered, except in a block that it's still reading.
   expect tick.findings == busy.due and not busy.is_check_ending
   expect patrol.report.all_passes == busy.tally
@@ -362,7 +362,7 @@ test "the rules hold whatever the mirror's other users do" (seed: u64) {
     // Rule 5. One write can't hide damage from a pass, whenever it comes.
     expect busy.truths.all(truth => truth.hidden.is_empty() or truth.changes > 1)
 
-    // Rule 7. If more writes do, a finding names the block.
+    // If more writes do, a finding names the block.
     expect busy.truths.all(truth => truth.failed_last.is_empty() or truth.is_named)
     expect busy.truths.all(truth => truth.hidden.is_empty() or truth.is_named)
 
