@@ -171,18 +171,18 @@ Of the two together (sharing.stet):
 - With your own mirror, it's up to you that `mend` refuses an old stamp, and that `first_allocated` passes over no allocated block and never sees half a write.
 - Coverage is in two claims: the scrubber only skips what the mirror calls free, and the simulator only calls free what is. The two together are only tested.
 - The claims count overtaken checks, and not writes. That one write can't overtake two checks is only tested. So is that a block gets no third check in a row.
-- "Damage is answered" and the proof about repairs are of a pass with no restarts. tests/busy.tests checks both with them.
+- "Damage is answered" and the proof about repairs are of a pass with no restarts. test/busy.tests checks both with them.
 - The claims on conflicts, confirmed verdicts and healthy blocks are of one check, from its start to its verdict. That each conflict then reaches its tick's findings is only tested.
 - A mended copy isn't read back until the next pass, so "mended" is only the mirror's word.
 - The simulator's claims are in terms of `peek` and `stamp`. What each kind of damage does to its copy is only tested.
 - The proofs take std and bitset as correct.
 
 ## What's only tested
-- The report's other numbers, its text and what `has_covered` says, the order of a tick's findings, and that nothing is reported twice, except by the second check of an overtaken block, or as unverified by a search that comes back to it. tests/busy.tests checks all but the text, and the rules above, after every tick, while writes, dropped writes, frees and damage come between any two of the scrubber's calls, and restarts between ticks.
-- That a pass leaves the same bytes as a plain scrub, and makes the same reads however it's paused or crowded out, with `whole_checks` on or off. And that restarts and crashes change nothing but what has to be read again (tests/plain.tests).
-- That with whole checks, and at most 16 short ticks between two that have room for one, writes between ticks hide no dead copy and cost no reads (tests/plain.tests). And that a tick with too few reads left doesn't go on over free blocks (tests/whole_checks.tests).
-- Which blocks have one checksum in every version, and that a count outside their own CRC-32C cures that (tests/dropped_writes.tests).
-- A checkpoint's size, that one from the first release still opens, that damaged bytes are refused, and that forged ones cause no panic in a later tick (checkpoint.tests and tests/restarts.tests).
+- The report's other numbers, its text and what `has_covered` says, the order of a tick's findings, and that nothing is reported twice, except by the second check of an overtaken block, or as unverified by a search that comes back to it. test/busy.tests checks all but the text, and the rules above, after every tick, while writes, dropped writes, frees and damage come between any two of the scrubber's calls, and restarts between ticks.
+- That a pass leaves the same bytes as a plain scrub, and makes the same reads however it's paused or crowded out, with `whole_checks` on or off. And that restarts and crashes change nothing but what has to be read again (test/plain.tests).
+- That with whole checks, and at most 16 short ticks between two that have room for one, writes between ticks hide no dead copy and cost no reads (test/plain.tests). And that a tick with too few reads left doesn't go on over free blocks (test/whole_checks.tests).
+- Which blocks have one checksum in every version, and that a count outside their own CRC-32C cures that (test/dropped_writes.tests).
+- A checkpoint's size, that one from the first release still opens, that damaged bytes are refused, and that forged ones cause no panic in a later tick (checkpoint.tests and test/restarts.tests).
 - The order of the patrol and the search, that damage or a conflict starts a search and a mismatch that a write may explain doesn't, even if it leaves its block unverified, that a pass makes at most three visits to a segment, and the memory that it takes.
 
 ## What's checked at run time
