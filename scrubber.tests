@@ -1,24 +1,6 @@
 import ./mirror { Stamp }
 import ./simulator { Damage, SimulatedMirror }
-
-// Returns a pair of disks on which every block is allocated.
-fn full_mirror(blocks: Size) -> SimulatedMirror {
-  var disks = SimulatedMirror(Shape { disks: 2, blocks, block_size: 4 })
-  for block in 0..blocks { disks.write(block, u32(block).le_bytes()) }
-  disks
-}
-
-// Ticks until a pass is complete, and returns what was found.
-fn Scrubber.finish_pass(edit self) -> List<Finding> {
-  var findings = List<Finding>()
-  for _ in 0..10_000 {
-    tick = @tick()
-    findings.extend(tick.findings)
-    if tick.completed_pass { return findings }
-  }
-
-  panic("the pass didn't end")
-}
+import ./test/helpers { finish_pass, full_mirror }
 
 test "a pass reads each copy of each allocated block, in the same order whatever the budget" {
   var disks = full_mirror(7)
@@ -26,7 +8,7 @@ test "a pass reads each copy of each allocated block, in the same order whatever
   options = Options { read_budget: each(1, 2, 3, 100), skip_budget: each(1, 9), segment_blocks: 2 }
   var scrubber = Scrubber(disks.shape, options)
   with Mirror = edit disks {
-    expect scrubber.finish_pass().is_empty()
+    expect finish_pass(edit scrubber).is_empty()
     expect Mirror.read.calls.map(call => (Int(call.args.block), Int(call.args.disk)))
       == [0, 1, 4, 2, 3, 6].flat_map(block => [(block, 0), (block, 1)])
     expect Mirror.mend never called
@@ -59,7 +41,7 @@ test "the next pass finds damage that came after the last" {
   var disks = full_mirror(4), scrubber = Scrubber(disks.shape)
   expect (with Mirror = edit disks { scrubber.tick() }) == Tick { reads: 8, completed_pass: true }
   for disk in 0..2 { disks.damage(disk, 2, :unreadable) }
-  expect (with Mirror = edit disks { scrubber.finish_pass() }) == [:lost(2)]
+  expect (with Mirror = edit disks { finish_pass(edit scrubber) }) == [:lost(2)]
 }
 
 test "a tick on an empty mirror stops at its skip budget" {
@@ -108,9 +90,9 @@ test "the report counts repairs and losses, for the latest pass and for all of t
   disks.damage(1, 1, :dead)
   for disk in 0..2 { disks.damage(disk, 3, :flipped(disk)) }
   with Mirror = edit disks {
-    _ = scrubber.finish_pass()
+    _ = finish_pass(edit scrubber)
     expect "{scrubber.report}" == "4 of 4 blocks covered in 8 reads: 1 mended, 1 unmended, 1 lost"
-    _ = scrubber.finish_pass()
+    _ = finish_pass(edit scrubber)
   }
 
   expect scrubber.report == Report {
@@ -243,7 +225,7 @@ test "a dead spot in a block that was overtaken is reported by that pass, and th
   disks.write(0, "new!")
   with Mirror = edit disks {
     for _ in 0..2 {
-      expect scrubber.finish_pass() == [:unmended(Spot { disk: 0, block: 0 })]
+      expect finish_pass(edit scrubber) == [:unmended(Spot { disk: 0, block: 0 })]
     }
   }
 
@@ -257,7 +239,7 @@ test "a block that's written and then damaged during a pause is mended by that p
   disks.write(0, "new!")
   disks.damage(1, 0, :flipped(0))
   scrubber.resume()
-  expect (with Mirror = edit disks { scrubber.finish_pass() })
+  expect (with Mirror = edit disks { finish_pass(edit scrubber) })
     == [:mended(Spot { disk: 1, block: 0 })]
   expect disks.peek(1, 0) == disks.peek(0, 0)
 }
@@ -285,7 +267,7 @@ test "every block of every segment gets a second check, and no third" {
   var racing = WritesBeforeMend { disks: full_mirror(600) }
   for block in 0..600 { racing.disks.damage(1, block, :dead) }
   var scrubber = Scrubber(racing.disks.shape)
-  findings = with Mirror = edit racing { scrubber.finish_pass() }
+  findings = with Mirror = edit racing { finish_pass(edit scrubber) }
   expect findings == List.filled_by(600, block => Finding.unverified(block))
   expect scrubber.report.latest_pass
     == Tally { reads: 2400, checked: 1200, overtaken: 1200, unverified: 600 }
@@ -311,7 +293,7 @@ test "a dead spot is reported even if the mirror refuses its first mend as stale
   disks.damage(1, 0, :dead)
   with Mirror = edit disks {
     Mirror.mend.answer_next(:stale)
-    expect scrubber.finish_pass() == [:unmended(Spot { disk: 1, block: 0 })]
+    expect finish_pass(edit scrubber) == [:unmended(Spot { disk: 1, block: 0 })]
   }
 }
 
@@ -435,7 +417,7 @@ test "damage is searched around even if a write heals it just before its mend" {
 
   disks.write(8, "new!")
   with Mirror = edit disks {
-    expect scrubber.finish_pass().is_empty()
+    expect finish_pass(edit scrubber).is_empty()
     var order = Mirror.read.calls.map(call => call.args.block / stepwise.segment_blocks)
     order.dedup()
     expect order == search_order
@@ -457,7 +439,7 @@ test "a disk that's all dead is read once, and reported once for each block" {
   var disks = full_mirror(100)
   for block in 0..100 { disks.damage(0, block, :dead) }
   var scrubber = Scrubber(disks.shape, Options { segment_blocks: 3, region_segments: 4 })
-  with Mirror = edit disks { _ = scrubber.finish_pass() }
+  with Mirror = edit disks { _ = finish_pass(edit scrubber) }
   expect scrubber.report.latest_pass == Tally { reads: 200, checked: 100, unmended: 100 }
   expect scrubber.report.covered_blocks == 100
 }

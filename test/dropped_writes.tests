@@ -3,7 +3,7 @@ import codec
 import scrubber { Finding, Options, Scrubber, Spot, Tally, Tick }
 import scrubber/mirror { Mirror, Shape, checksum }
 import scrubber/simulator { SimulatedMirror }
-import ./helpers { leave_with, with_own_checksum }
+import ./helpers { leave_with, restart, with_own_checksum }
 
 const older = with_own_checksum("old!")
 const newer = with_own_checksum("new!")
@@ -34,7 +34,7 @@ test "each pass names a block whose copies pass but differ, until it's written a
   }
 
   expect patrol.report.all_passes.conflicts == 3
-  patrol = Scrubber.restore(patrol.checkpoint(7), 7, disks.shape)
+  restart(edit patrol)
   expect patrol.report.all_passes.conflicts == 3 and patrol.report.latest_pass.conflicts == 1
 
   disks.write(0, newer)

@@ -1,5 +1,35 @@
-import scrubber/mirror { checksum }
+import scrubber { Finding, Scrubber, Spot }
+import scrubber/mirror { Mirror, Shape, checksum }
 import scrubber/simulator { SimulatedMirror }
+
+// Returns a mirror on which every block is allocated, and holds its own number.
+pub fn full_mirror(blocks: Size, disks: Size = 2) -> SimulatedMirror {
+  var mirror = SimulatedMirror(Shape { disks, blocks, block_size: 4 })
+  for block in 0..blocks { mirror.write(block, u32(block).le_bytes()) }
+  mirror
+}
+
+// Returns all that the test has read so far, on any mirror.
+pub fn spots_read() -> List<Spot> {
+  Mirror.read.calls.map(call => Spot { disk: call.args.disk, block: call.args.block })
+}
+
+// Ticks until a pass is complete, and returns what was found.
+pub fn finish_pass(edit patrol: Scrubber) -> List<Finding> {
+  var findings = List<Finding>()
+  for _ in 0..10_000 {
+    tick = patrol.tick()
+    findings.extend(tick.findings)
+    if tick.completed_pass { return findings }
+  }
+
+  panic("the pass didn't end")
+}
+
+// Replaces a scrubber with the one that's restored from its checkpoint.
+pub fn restart(edit patrol: Scrubber) {
+  patrol = Scrubber.restore(patrol.checkpoint(7), 7, patrol.shape, patrol.options)
+}
 
 // Returns these bytes and then their CRC-32C. All such blocks of one size have the same checksum.
 pub fn with_own_checksum(bytes: [u8]) -> List<u8> { concat([bytes, checksum(bytes).le_bytes()]) }

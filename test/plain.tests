@@ -4,7 +4,7 @@ import random
 import scrubber { Finding, Options, Scrubber, Spot, Tally }
 import scrubber/mirror { Mirror, Shape }
 import scrubber/simulator { Damage, SimulatedMirror }
-import ./helpers { leave_with, with_own_checksum }
+import ./helpers { leave_with, spots_read, with_own_checksum }
 
 data Copy { bytes: List<u8>?, is_dead: Bool }
 
@@ -213,9 +213,4 @@ test "with whole checks, writes between ticks hide no dead copy and cost no read
   }
 
   expect findings == whole.findings and patrol.report == quiet.report
-}
-
-// Returns all that the test has read so far, on either mirror.
-fn spots_read() -> List<Spot> {
-  Mirror.read.calls.map(call => Spot { disk: call.args.disk, block: call.args.block })
 }

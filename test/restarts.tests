@@ -2,24 +2,9 @@
 import scrubber { Finding, Options, Refusal, Scrubber, Spot, Tally, Tick }
 import scrubber/mirror { Mirror, Shape }
 import scrubber/simulator { SimulatedMirror }
+import ./helpers { full_mirror, restart, spots_read }
 
 const number = 7
-
-// Returns a pair of disks on which every block is allocated.
-fn full_mirror(blocks: Size) -> SimulatedMirror {
-  var disks = SimulatedMirror(Shape { disks: 2, blocks, block_size: 4 })
-  for block in 0..blocks { disks.write(block, u32(block).le_bytes()) }
-  disks
-}
-
-fn restart(edit patrol: Scrubber) {
-  patrol = Scrubber.restore(patrol.checkpoint(number), number, patrol.shape, patrol.options)
-}
-
-// Returns all that the test has read so far.
-fn spots_read() -> List<Spot> {
-  Mirror.read.calls.map(call => Spot { disk: call.args.disk, block: call.args.block })
-}
 
 test "a pass that's restarted before every tick keeps its order, and its search" {
   var disks = full_mirror(16)

@@ -2,15 +2,9 @@
 import scrubber { Finding, Options, Scrubber, Spot, Tally, Tick }
 import scrubber/mirror { Mirror, Shape, Stamp }
 import scrubber/simulator { SimulatedMirror }
+import ./helpers { full_mirror, restart, spots_read }
 
 const four_reads = Options { read_budget: 4, whole_checks: true }
-
-// Returns a mirror on which every block is allocated.
-fn full_mirror(blocks: Size, disks: Size = 3) -> SimulatedMirror {
-  var mirror = SimulatedMirror(Shape { disks, blocks, block_size: 4 })
-  write_every_block(edit mirror)
-  mirror
-}
 
 // Writes bytes that the block hasn't held before.
 fn write_anew(edit disks: SimulatedMirror, block: Size) {
@@ -42,11 +36,6 @@ fn do_nothing(edit _disks: SimulatedMirror) {}
 
 fn reads_of(ticks: [Tick]) -> List<Int> { ticks.map(tick => Int(tick.reads)) }
 
-// Returns all that the test has read so far.
-fn spots_read() -> List<Spot> {
-  Mirror.read.calls.map(call => Spot { disk: call.args.disk, block: call.args.block })
-}
-
 fn copies_of(blocks: [Size]) -> List<Spot> {
   blocks.flat_map(block => List.filled_by(3, disk => Spot { disk, block }))
 }
@@ -62,7 +51,8 @@ test "the option is off by default" { expect not Options {}.whole_checks }
 
 test "a tick leaves a read unused rather than split a check" {
   (whole_checks, reads) = each<(Bool, List<Int>)>((true, [3, 3, 3, 3]), (false, [4, 4, 4]))
-  var disks = full_mirror(4), patrol = Scrubber(disks.shape, Options { ..four_reads, whole_checks })
+  var disks = full_mirror(4, disks: 3)
+  var patrol = Scrubber(disks.shape, Options { ..four_reads, whole_checks })
   expect reads_of(run_pass(edit patrol, edit disks, do_nothing)) == reads
   expect spots_read() == copies_of([0, 1, 2, 3])
   expect "{patrol.report}" == "4 of 4 blocks covered in 12 reads: 0 mended, 0 unmended, 0 lost"
@@ -70,7 +60,8 @@ test "a tick leaves a read unused rather than split a check" {
 
 test "writes between ticks hide a dead copy only if the option is off" {
   whole_checks = each(true, false)
-  var disks = full_mirror(4), patrol = Scrubber(disks.shape, Options { ..four_reads, whole_checks })
+  var disks = full_mirror(4, disks: 3)
+  var patrol = Scrubber(disks.shape, Options { ..four_reads, whole_checks })
   disks.damage(2, 1, :dead)
   findings = run_pass(edit patrol, edit disks, write_every_block).map(tick => tick.findings)
   if whole_checks {
@@ -88,7 +79,7 @@ test "64 blocks that are written before every tick take 192 reads, where they to
     (false, Tally { reads: 255, checked: 85, overtaken: 42, unverified: 21 }),
   )
 
-  var disks = full_mirror(64)
+  var disks = full_mirror(64, disks: 3)
   var patrol = Scrubber(disks.shape, Options { ..four_reads, whole_checks })
   for _ in 0..2 {
     _ = run_pass(edit patrol, edit disks, write_every_block)
@@ -97,7 +88,8 @@ test "64 blocks that are written before every tick take 192 reads, where they to
 }
 
 test "foreground traffic comes out first, and unused reads are neither counted nor saved" {
-  var disks = full_mirror(1000), patrol = Scrubber(disks.shape, Options { whole_checks: true })
+  var disks = full_mirror(1000, disks: 3)
+  var patrol = Scrubber(disks.shape, Options { whole_checks: true })
   with Mirror = edit disks {
     for (foreground, reads) in [(0, 255), (251, 3), (250, 6), (256, 0), (0, 255)] {
       expect patrol.tick(foreground) == Tick { reads }
@@ -132,14 +124,12 @@ WritesDuringCheck is Mirror {
 
 test "a second check that doesn't fit comes in the next tick, and is still the second" {
   writes = each(1, 2)
-  var racing = WritesDuringCheck { disks: full_mirror(1), writes_left: writes }
+  var racing = WritesDuringCheck { disks: full_mirror(1, disks: 3), writes_left: writes }
   var patrol = Scrubber(racing.disks.shape, Options { read_budget: 5, whole_checks: true })
   findings: List<Finding> = if writes == 2 { [:unverified(0)] } else { [] }
   with Mirror = edit racing {
     expect patrol.tick() == Tick { reads: 3 }
-    if each(false, true) {
-      patrol = Scrubber.restore(patrol.checkpoint(7), 7, patrol.shape, patrol.options)
-    }
+    if each(false, true) { restart(edit patrol) }
 
     expect patrol.tick() == Tick { reads: 3, findings, completed_pass: true }
   }
@@ -151,7 +141,7 @@ test "a second check that doesn't fit comes in the next tick, and is still the s
 test "a restored scrubber has the option that it's given now" {
   (whole_checks, reads, total) =
     each<(Bool, List<Int>, Int)>((true, [3, 3, 3], 13), (false, [4, 4, 1], 12))
-  var disks = full_mirror(4)
+  var disks = full_mirror(4, disks: 3)
   var patrol = Scrubber(disks.shape, Options { ..four_reads, whole_checks: not whole_checks })
   with Mirror = edit disks { _ = patrol.tick() }
   saved = patrol.checkpoint(7)
@@ -179,7 +169,7 @@ test "with one disk, the option changes nothing" {
 test "a pass ends even if the budget or the traffic never leaves room for a whole check" {
   (room, reads) = each<(Int, List<Int>)>((1, [1, 1, 1, 1, 1, 1]), (2, [2, 1, 2, 1]))
   foreground = each(0, 254)
-  var disks = full_mirror(2)
+  var disks = full_mirror(2, disks: 3)
   var patrol = Scrubber(disks.shape, Options { read_budget: foreground + room, whole_checks: true })
   disks.damage(0, 1, :unreadable)
   expect reads_of(run_pass(edit patrol, edit disks, do_nothing, foreground))
@@ -189,7 +179,8 @@ test "a pass ends even if the budget or the traffic never leaves room for a whol
 
 test "the tick after a short one finishes its check, and splits no other" {
   (foreground, reads) = each((254, 1), (253, 1), (252, 4), (250, 4), (0, 256))
-  var disks = full_mirror(100), patrol = Scrubber(disks.shape, Options { whole_checks: true })
+  var disks = full_mirror(100, disks: 3)
+  var patrol = Scrubber(disks.shape, Options { whole_checks: true })
   with Mirror = edit disks {
     expect_waits(edit patrol, 16, foreground: 254)
     expect patrol.tick(foreground: 254) == Tick { reads: 2 }
@@ -198,7 +189,7 @@ test "the tick after a short one finishes its check, and splits no other" {
 }
 
 test "short ticks between longer ones don't hide a dead copy" {
-  var disks = full_mirror(64), patrol = Scrubber(disks.shape, four_reads)
+  var disks = full_mirror(64, disks: 3), patrol = Scrubber(disks.shape, four_reads)
   disks.damage(2, 1, :dead)
   for number in 1..=128 {
     write_every_block(edit disks)
@@ -219,7 +210,8 @@ const two_reads = Options { read_budget: 2, whole_checks: true }
 
 test "only the first 16 short ticks wait, even if a pass ends after them" {
   whole_checks = each(true, false)
-  var disks = full_mirror(1), patrol = Scrubber(disks.shape, Options { ..two_reads, whole_checks })
+  var disks = full_mirror(1, disks: 3)
+  var patrol = Scrubber(disks.shape, Options { ..two_reads, whole_checks })
   with Mirror = edit disks {
     if whole_checks { expect_waits(edit patrol, 16) }
     expect patrol.tick() == Tick { reads: 2 }
@@ -229,17 +221,17 @@ test "only the first 16 short ticks wait, even if a pass ends after them" {
 }
 
 test "a restore starts the count of short ticks again" {
-  var disks = full_mirror(1), patrol = Scrubber(disks.shape, two_reads)
+  var disks = full_mirror(1, disks: 3), patrol = Scrubber(disks.shape, two_reads)
   with Mirror = edit disks {
     expect_waits(edit patrol, 10)
-    patrol = Scrubber.restore(patrol.checkpoint(7), 7, patrol.shape, two_reads)
+    restart(edit patrol)
     expect_waits(edit patrol, 16)
     expect patrol.tick() == Tick { reads: 2 }
   }
 }
 
 test "a tick with room starts the count again, and one that's paused or has no reads isn't counted" {
-  var disks = full_mirror(4), patrol = Scrubber(disks.shape, four_reads)
+  var disks = full_mirror(4, disks: 3), patrol = Scrubber(disks.shape, four_reads)
   (is_paused, foreground) = each((false, 4), (true, 3), (true, 0))
   with Mirror = edit disks {
     expect_waits(edit patrol, 10, foreground: 3)
@@ -255,7 +247,7 @@ test "a tick with room starts the count again, and one that's paused or has no r
 }
 
 test "a tick that waits doesn't start the next pass" {
-  var disks = full_mirror(1), patrol = Scrubber(disks.shape, four_reads)
+  var disks = full_mirror(1, disks: 3), patrol = Scrubber(disks.shape, four_reads)
   with Mirror = edit disks {
     expect patrol.tick() == Tick { reads: 3, completed_pass: true }
     expect_waits(edit patrol, 16, foreground: 3)
