@@ -3,10 +3,7 @@ import codec
 import scrubber { Finding, Options, Scrubber, Spot, Tally, Tick }
 import scrubber/mirror { Mirror, Shape, checksum }
 import scrubber/simulator { SimulatedMirror }
-import ./helpers { leave_with, restart, with_own_checksum }
-
-const older = with_own_checksum("old!")
-const newer = with_own_checksum("new!")
+import ./helpers { leave_with, mirror_of_newer, newer, older, restart, spots_read }
 
 expect codec.hex(older) == "6f6c64219273ce47" and codec.hex(newer) == "6e657721892cb90c"
 expect checksum(older) == checksum(newer)
@@ -74,9 +71,51 @@ test "a write that both disks take in the middle of a check isn't a conflict" {
   expect patrol.report.latest_pass == Tally { reads: 4, checked: 2, overtaken: 1 }
 }
 
+test "a conflict takes its place among a tick's findings" {
+  var disks = mirror_of_newer(3), patrol = Scrubber(disks.shape)
+  leave_with(edit disks, 0, 0, older)
+  disks.damage(1, 1, :unreadable)
+  for disk in 0..2 { disks.damage(disk, 2, :dead) }
+  expect (with Mirror = edit disks { patrol.tick() }).findings
+    == [:conflict(0), :mended(Spot { disk: 1, block: 1 }), :lost(2)]
+  expect "{patrol.report}"
+    == "3 of 3 blocks covered in 6 reads: 1 mended, 0 unmended, 1 lost, 1 in conflict"
+}
+
+test "a write that one disk drops in the middle of a check is a conflict in the second check" {
+  var disks = mirror_after([older]), patrol = Scrubber(disks.shape, Options { read_budget: 1 })
+  with Mirror = edit disks { expect patrol.tick() == Tick { reads: 1 } }
+  disks.write(0, newer)
+  leave_with(edit disks, 0, 0, older)
+  with Mirror = edit disks {
+    for _ in 2..=3 { expect patrol.tick() == Tick { reads: 1 } }
+    expect patrol.tick() == Tick { reads: 1, findings: [:conflict(0)], completed_pass: true }
+  }
+
+  expect patrol.report.latest_pass == Tally { reads: 4, checked: 2, overtaken: 1, conflicts: 1 }
+}
+
+test "a restart forgets the conflict that a check had seen, so a write in between settles it" {
+  var disks = mirror_after([newer], disks: 3)
+  leave_with(edit disks, 0, 0, older)
+  var patrol = Scrubber(disks.shape, Options { read_budget: 2 })
+  with Mirror = edit disks { expect patrol.tick() == Tick { reads: 2 } }
+  saved = patrol.checkpoint(7)
+  is_written = each(false, true)
+  if is_written { disks.write(0, newer) }
+  patrol = Scrubber.restore(saved, 7, disks.shape, patrol.options)
+  findings: List<Finding> = if is_written { [] } else { [:conflict(0)] }
+  with Mirror = edit disks {
+    expect patrol.tick() == Tick { reads: 2 }
+    expect patrol.tick() == Tick { reads: 1, findings, completed_pass: true }
+  }
+
+  expect spots_read().map(spot => Int(spot.disk)) == [0, 1, 0, 1, 2]
+  expect patrol.report.latest_pass == Tally { reads: 5, checked: 1, conflicts: findings.size }
+}
+
 test "a conflict is searched around" {
-  var disks = SimulatedMirror(Shape { disks: 2, blocks: 8, block_size: 8 })
-  for block in 0..8 { disks.write(block, newer) }
+  var disks = mirror_of_newer(8)
   leave_with(edit disks, each(0, 1), 4, older)
   var patrol = Scrubber(disks.shape, Options { segment_blocks: 1, region_segments: 1 })
   with Mirror = edit disks {

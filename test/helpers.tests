@@ -34,6 +34,17 @@ pub fn restart(edit patrol: Scrubber) {
 // Returns these bytes and then their CRC-32C. All such blocks of one size have the same checksum.
 pub fn with_own_checksum(bytes: [u8]) -> List<u8> { concat([bytes, checksum(bytes).le_bytes()]) }
 
+// Two versions of such a block.
+pub const older = with_own_checksum("old!")
+pub const newer = with_own_checksum("new!")
+
+// Returns a pair of disks on which every block holds `newer`.
+pub fn mirror_of_newer(blocks: Size) -> SimulatedMirror {
+  var disks = SimulatedMirror(Shape { disks: 2, blocks, block_size: newer.size })
+  for block in 0..blocks { disks.write(block, newer) }
+  disks
+}
+
 // Leaves a copy with these bytes, as if its disk had dropped the writes since. One that can't be
 // read stays so.
 pub fn leave_with(edit disks: SimulatedMirror, disk: Size, block: Size, bytes: [u8]) {

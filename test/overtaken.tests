@@ -15,6 +15,18 @@ test "a block that's written in every tick doesn't hold up the pass" {
   expect patrol.report.latest_pass == Tally { reads: 4, checked: 2, overtaken: 2, unverified: 1 }
 }
 
+test "a block that's freed in the middle of its check gets no second one" {
+  var disks = full_mirror(1), patrol = Scrubber(disks.shape, Options { read_budget: 1 })
+  with Mirror = edit disks { expect patrol.tick() == Tick { reads: 1 } }
+  disks.free(0)
+  with Mirror = edit disks {
+    expect patrol.tick() == Tick { reads: 1 }
+    expect patrol.tick() == Tick { completed_pass: true }
+  }
+
+  expect patrol.report.latest_pass == Tally { reads: 2, checked: 1, overtaken: 1 }
+}
+
 test "the report says so if writes kept a block from being verified" {
   var disks = full_mirror(1), patrol = Scrubber(disks.shape, Options { read_budget: 1 })
   for disk in 0..2 { disks.damage(disk, 0, :dead) }

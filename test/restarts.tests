@@ -1,8 +1,9 @@
 // Takes checkpoints and restores them, as a user would.
+import codec
 import scrubber { Finding, Options, Refusal, Scrubber, Spot, Tally, Tick }
 import scrubber/mirror { Mirror, Shape }
 import scrubber/simulator { SimulatedMirror }
-import ./helpers { full_mirror, restart, spots_read }
+import ./helpers { full_mirror, leave_with, mirror_of_newer, newer, older, restart, spots_read }
 
 const number = 7
 
@@ -65,6 +66,37 @@ test "a restart neither gives a busy block a third check nor uses one up" {
   expect patrol.report.latest_pass == Tally { reads, checked: 2, overtaken: 2, unverified: 1 }
 }
 
+test "a checkpoint that's taken in a search, with a second check due, has just these bytes" {
+  var disks = mirror_of_newer(16)
+  leave_with(edit disks, 0, 8, older)
+  options = Options { read_budget: 3, segment_blocks: 2, region_segments: 2 }
+  var patrol = Scrubber(disks.shape, options)
+  with Mirror = edit disks {
+    for _ in 0..3 { _ = patrol.tick() }
+  }
+
+  disks.write(10, newer)
+  with Mirror = edit disks { _ = patrol.tick(foreground: 2) }
+  saved = patrol.checkpoint(number)
+  expect codec.hex(saved)
+    == "8a8b00fc05140b502de5449d6c048ddab602c788cf00000785424068580f7ed697ceb7881519ec19f82fd76f"
+      + "0f914ac38cd710e70100000500010a00881519ec19f82fd76f0f914ac38cd710e70100000500010a00000410"
+      + "837a05f31fceb70802100184ee72019d9aa8c5b3400285241ff4615ed1c8d7fefb050405040440020002b57d"
+      + "8d41"
+
+  patrol = Scrubber.restore(saved, number, disks.shape, options)
+  expect "{patrol.report}"
+    == "4 of 16 blocks covered in 10 reads: 0 mended, 0 unmended, 0 lost, 1 in conflict"
+  with Mirror = edit disks {
+    for _ in 1..=8 { expect patrol.tick() == Tick { reads: 3 } }
+    expect patrol.tick() == Tick { completed_pass: true }
+  }
+
+  expect spots_read()[10..].map(spot => Int(spot.block))
+    == [10, 11, 6, 7, 12, 13, 4, 5, 14, 15, 2, 3].flat_map(block => [block, block])
+  expect patrol.report.latest_pass == Tally { reads: 34, checked: 17, overtaken: 1, conflicts: 1 }
+}
+
 const thousand_blocks = Shape { disks: 2, blocks: 1000, block_size: 4 }
 
 // Returns the checkpoint of a scrubber that made one tick over those, and was then paused.
@@ -109,17 +141,17 @@ test "an older checkpoint does its work again, and one between passes starts the
 
   with Mirror = edit disks {
     _ = patrol.tick()
-    older = patrol.checkpoint(number)
+    earlier = patrol.checkpoint(number)
     expect patrol.tick() == last_tick
-    newer = patrol.checkpoint(number)
+    later = patrol.checkpoint(number)
 
     for _ in 0..2 {
-      patrol = Scrubber.restore(older, number, patrol.shape, patrol.options)
+      patrol = Scrubber.restore(earlier, number, patrol.shape, patrol.options)
       expect patrol.tick() == last_tick
       expect patrol.report.completed_passes == 1 and patrol.report.all_passes.unmended == 1
     }
 
-    patrol = Scrubber.restore(newer, number, patrol.shape, patrol.options)
+    patrol = Scrubber.restore(later, number, patrol.shape, patrol.options)
     expect patrol.has_covered(0) and patrol.has_covered(1)
     expect patrol.tick() == Tick { reads: 2 } and patrol.tick() == last_tick
   }

@@ -220,6 +220,15 @@ test "only the first 16 short ticks wait, even if a pass ends after them" {
   }
 }
 
+test "short ticks wait even if every block is free" {
+  var disks = SimulatedMirror(Shape { disks: 3, blocks: 4, block_size: 8 })
+  var patrol = Scrubber(disks.shape, two_reads)
+  with Mirror = edit disks {
+    expect_waits(edit patrol, 16)
+    for _ in 17..=18 { expect patrol.tick() == Tick { completed_pass: true } }
+  }
+}
+
 test "a restore starts the count of short ticks again" {
   var disks = full_mirror(1, disks: 3), patrol = Scrubber(disks.shape, two_reads)
   with Mirror = edit disks {
