@@ -1,7 +1,7 @@
 // Compares the scrubber with the plainest one, which goes through the blocks in order, and knows
 // what each should hold without any checksum.
 import random
-import scrubber { Finding, Options, Scrubber, Spot, Tally }
+import scrubber { Finding, Options, Report, Scrubber, Spot, Tally }
 import scrubber/mirror { Mirror, Shape }
 import scrubber/simulator { Damage, SimulatedMirror }
 import ./helpers { leave_with, spots_read, with_own_checksum }
@@ -97,23 +97,39 @@ test "each pass finds what a plain scrub does, and leaves the same bytes" (seed:
   }
 }
 
+fn small_options(edit rng: random.Rng, least_reads: Size = 1) -> Options {
+  Options {
+    read_budget: least_reads + rng.below(12),
+    skip_budget: 1 + rng.below(4),
+    segment_blocks: 1 + rng.below(5),
+    region_segments: 1 << rng.below(3),
+  }
+}
+
+// What a pass does if nothing gets in its way.
+data QuietPass { findings: List<Finding>, reads: List<Spot>, report: Report }
+
+// Makes passes over a copy of the disks. With no budgets to stop it, one tick makes a whole pass.
+fn quiet_passes(disks: SimulatedMirror, options: Options, passes: Size) -> List<QuietPass> {
+  var quiet_disks = copy disks
+  var patrol =
+    Scrubber(disks.shape, Options { ..options, read_budget: 1 << 56, skip_budget: 1 << 56 })
+  List.filled_by(passes, _ => {
+    start = spots_read().size
+    tick = with Mirror = edit quiet_disks { patrol.tick() }
+    expect tick.completed_pass
+    QuietPass { findings: tick.findings, reads: copy spots_read()[start..], report: patrol.report }
+  })
+}
+
 test "pauses, traffic and whole checks change nothing but when a pass does its work" (seed: u64) {
   var rng = random.new(seed)
   shape = Shape { disks: 1 + rng.below(6), blocks: rng.below(60), block_size: 8 }
   var disks = SimulatedMirror(shape)
   _ = fill(edit disks, edit rng)
-  options = Options {
-    read_budget: 1 + rng.below(12),
-    skip_budget: 1 + rng.below(4),
-    segment_blocks: 1 + rng.below(5),
-    region_segments: 1 << rng.below(3),
-  }
-
-  // With no limits, one tick makes the whole pass.
-  var quiet_disks = copy disks
-  var quiet = Scrubber(shape, Options { ..options, read_budget: 1 << 56, skip_budget: 1 << 56 })
-  (whole, expected_reads) = with Mirror = edit quiet_disks { (quiet.tick(), spots_read()) }
-
+  options = small_options(edit rng)
+  quiet = quiet_passes(disks, options, 1)[0]
+  start = spots_read().size
   var patrol = Scrubber(shape, Options { ..options, whole_checks: each(false, true) })
   var findings = List<Finding>()
   with Mirror = edit disks {
@@ -122,10 +138,10 @@ test "pauses, traffic and whole checks change nothing but when a pass does its w
       findings.extend(patrol.tick(rng.below(options.read_budget + 2)).findings)
     }
 
-    expect spots_read()[expected_reads.size..] == expected_reads[..]
+    expect spots_read()[start..] == quiet.reads[..]
   }
 
-  expect whole.completed_pass and findings == whole.findings and patrol.report == quiet.report
+  expect findings == quiet.findings and patrol.report == quiet.report
 }
 
 test "restarts and crashes change nothing but how much a pass has to read again" (seed: u64) {
@@ -133,23 +149,11 @@ test "restarts and crashes change nothing but how much a pass has to read again"
   shape = Shape { disks: 1 + rng.below(4), blocks: rng.below(60), block_size: 8 }
   var disks = SimulatedMirror(shape)
   _ = fill(edit disks, edit rng)
-  options = Options {
-    read_budget: 1 + rng.below(12),
-    skip_budget: 1 + rng.below(4),
-    segment_blocks: 1 + rng.below(5),
-    region_segments: 1 << rng.below(3),
-  }
-
-  var quiet_disks = copy disks
-  var quiet = Scrubber(shape, Options { ..options, read_budget: 1 << 56, skip_budget: 1 << 56 })
+  options = small_options(edit rng)
   var patrol = Scrubber(shape, options)
-  for pass in 1..=2 {
-    start = spots_read().size
-    whole = with Mirror = edit quiet_disks { quiet.tick() }
-    expected_reads = copy spots_read()[start..]
-
+  for passes_before, quiet in quiet_passes(disks, options, 2) {
     var findings = List<Finding>(), reads = List<Spot>()
-    while patrol.report.completed_passes < pass {
+    while patrol.report.completed_passes == passes_before {
       if rng.chance(0.3) {
         saved = patrol.checkpoint(7)
 
@@ -170,7 +174,7 @@ test "restarts and crashes change nothing but how much a pass has to read again"
       reads.extend(spots_read().last_items(tick.reads))
     }
 
-    expect findings == whole.findings and reads == expected_reads
+    expect findings == quiet.findings and reads == quiet.reads
     expect patrol.report.covered_blocks == shape.blocks
     expect Tally { ..patrol.report.latest_pass, reads: reads.size } == quiet.report.latest_pass
   }
@@ -188,16 +192,8 @@ test "with whole checks, writes between ticks hide no dead copy and cost no read
   }
 
   for block in written { disks.write(block, "data") }
-  options = Options {
-    read_budget: shape.disks + rng.below(12),
-    skip_budget: 1 + rng.below(4),
-    segment_blocks: 1 + rng.below(5),
-    region_segments: 1 << rng.below(3),
-  }
-
-  var quiet = Scrubber(shape, Options { ..options, read_budget: 1 << 56, skip_budget: 1 << 56 })
-  whole = with Mirror = edit disks { quiet.tick() }
-
+  options = small_options(edit rng, least_reads: shape.disks)
+  quiet = quiet_passes(disks, options, 1)[0]
   var patrol = Scrubber(shape, Options { ..options, whole_checks: true })
   var findings = List<Finding>(), short_ticks = 0
   crowding = each(0.2, 0.9)
@@ -212,5 +208,5 @@ test "with whole checks, writes between ticks hide no dead copy and cost no read
     findings.extend(tick.findings)
   }
 
-  expect findings == whole.findings and patrol.report == quiet.report
+  expect findings == quiet.findings and patrol.report == quiet.report
 }
