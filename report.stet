@@ -6,7 +6,7 @@ import ./checker { Finding, Verdict }
 pub data Tally {
   reads: Int = 0,
   checked: Int = 0,    // Checks of a block, each of which read every copy.
-  overtaken: Int = 0,  // Those of them that a foreground write or a free cut short.
+  overtaken: Int = 0,  // Those of them whose block was written or freed before they ended.
   mended: Int = 0,     // Bad copies that were overwritten.
   unmended: Int = 0,   // Bad copies that couldn't be written.
   lost: Int = 0,       // Blocks with no good copy.
@@ -49,20 +49,20 @@ internal fn Report.can_go_on(self, blocks: Size) -> Bool {
   claim result == @is_in_range(blocks)
 
   @blocks == blocks
-    and has_room(@completed_passes)
-    and has_room(@covered_blocks)
+    and is_safe_count(@completed_passes)
+    and is_safe_count(@covered_blocks)
     and @latest_pass.can_go_on()
     and @all_passes.can_go_on()
 }
 
 fn Tally.can_go_on(self) -> Bool {
   Tally { reads, checked, overtaken, mended, unmended, lost, unverified, conflicts } = self
-  [reads, checked, overtaken, mended, unmended, lost, unverified, conflicts].all(has_room)
+  [reads, checked, overtaken, mended, unmended, lost, unverified, conflicts].all(is_safe_count)
 }
 
 // A forged count mustn't overflow in a later tick. This is half of an Int's range, so at a billion
 // reads a second, it takes over a century for a count to get here, or from here to an overflow.
-fn has_room(count: Int) -> Bool { 0 <= count < 1 << 62 }
+fn is_safe_count(count: Int) -> Bool { 0 <= count < 1 << 62 }
 
 internal fn Report.start_pass(edit self) {
   @covered_blocks = 0

@@ -32,9 +32,9 @@ pub data Options {
   region_segments: PowerOfTwo = 128,
 
   // Whether a tick leaves its last reads unused if they're too few for all the copies of a block.
-  // Then a write between ticks spoils no check. A short tick, which has too few reads from the
-  // start, waits. But after 16 of those with no longer one, they split checks, so that the pass
-  // goes on.
+  // Then a write between ticks spoils no check. A tick is short if it has too few from the start.
+  // The first 16 short ticks wait for a tick that has enough. If none comes, later short ticks
+  // split checks, so that the pass goes on.
   whole_checks: Bool = false,
 }
 
@@ -45,7 +45,8 @@ pub data Tick {
   reads: Size = 0,
   findings: List<Finding> = [],  // In the order in which they happened.
 
-  // Whether this tick completed a pass. If so, the next tick that may read starts another.
+  // Whether this tick completed a pass. If so, the next one starts with the next tick that isn't
+  // paused, has a read to spend and doesn't wait for room for a whole check.
   completed_pass: Bool = false,
 }
 
@@ -131,9 +132,9 @@ pub fn Scrubber.tick(edit self, foreground: Size = 0) -> Tick uses mirror.Mirror
   // With whole checks, the first 16 short ticks wait, and do nothing else. Only a tick that has
   // room for a check starts that count again.
   spec may_read = not old @is_paused and foreground < old @options.read_budget
-  spec has_room = old @options.read_budget - foreground >= old @shape.disks
-  spec waits = old @options.whole_checks and may_read and not has_room and old @waits_left > 0
-  claim @waits_left == if may_read and has_room { 16 } else { old @waits_left - Int(waits) }
+  spec fits_a_check = old @options.read_budget - foreground >= old @shape.disks
+  spec waits = old @options.whole_checks and may_read and not fits_a_check and old @waits_left > 0
+  claim @waits_left == if may_read and fits_a_check { 16 } else { old @waits_left - Int(waits) }
   claim if waits {
     Mirror.read never called and Mirror.mend never called and Mirror.first_allocated never called
   }
@@ -216,7 +217,7 @@ pub fn Scrubber.tick(edit self, foreground: Size = 0) -> Tick uses mirror.Mirror
   }
 
   // So after a tick that has room for a check, there's none for a write to spoil.
-  claim if @options.whole_checks and may_read and has_room { @checker.check is none }
+  claim if @options.whole_checks and may_read and fits_a_check { @checker.check is none }
 
   // A tick that may read gets nearer to the end of the pass, if only by using up a wait, and any
   // other changes nothing.

@@ -9,8 +9,8 @@ pub type Damage =
   | unreadable     // Reads fail until the copy is written again.
   | dead           // Reads and writes fail for good.
 
-// The state of the place on a disk where one copy is kept.
-type Spot = sound | unreadable | dead
+// The condition of a spot, which is the place on a disk where one copy is kept.
+type Condition = sound | unreadable | dead
 
 // A stamp, without the block number that its place in the list already gives.
 type Entry { checksum: u32, generation: u64 }
@@ -21,12 +21,12 @@ pub type SimulatedMirror {
   writes: u64 = 0,
 
   // These two hold all of the first disk's copies, then the second's, and so on.
-  spots: List<Spot>,
+  conditions: List<Condition>,
   bytes: List<u8>,
 }
   claim @entries.size == @shape.blocks
-  claim @spots.size == @shape.disks * @shape.blocks
-  claim @bytes.size == @spots.size * @shape.block_size
+  claim @conditions.size == @shape.disks * @shape.blocks
+  claim @bytes.size == @conditions.size * @shape.block_size
   claim every entry in @entries {
     if entry is some(used) { used.generation <= @writes }
   }
@@ -50,7 +50,7 @@ pub fn SimulatedMirror.new(shape: Shape) -> SimulatedMirror {
   SimulatedMirror {
     shape,
     entries: List<Entry?>.filled(shape.blocks, none),
-    spots: List.filled(copies, Spot.sound),
+    conditions: List.filled(copies, Condition.sound),
     bytes: List.filled(copies * shape.block_size, u8(0)),
   }
 }
@@ -84,7 +84,7 @@ pub fn SimulatedMirror.free(edit self, block: Size) {
   require block < @shape.blocks
 
   claim @stamp(block) is none and @keeps_other_stamps(old self, block)
-  claim @spots == old @spots and @bytes == old @bytes
+  claim @conditions == old @conditions and @bytes == old @bytes
 
   @entries[block] = none
 }
@@ -102,24 +102,25 @@ pub fn SimulatedMirror.peek(self, disk: Size, block: Size) -> [u8]? {
   require disk < @shape.disks, block < @shape.blocks
   claim never panics
 
-  spot = @spot(disk, block)
-  if @spots[spot] is not :sound { return none }
-  @bytes[spot * @shape.block_size..(spot + 1) * @shape.block_size]
+  index = @index_of(disk, block)
+  if @conditions[index] is not :sound { return none }
+  @bytes[index * @shape.block_size..(index + 1) * @shape.block_size]
 }
 
 pub fn SimulatedMirror.damage(edit self, disk: Size, block: Size, damage: Damage) {
   require if damage is :flipped(bit) { bit / 8 < @shape.block_size } else { true }
   claim @keeps_stamps(old self) and @keeps_other_copies(old self, disk, block)
 
-  spot = @spot(disk, block)
+  index = @index_of(disk, block)
   match damage {
-    :flipped(bit) => @bytes[spot * @shape.block_size + bit / 8] ^= u8(1) << (bit % 8)
-    :unreadable => if @spots[spot] is :sound { @spots[spot] = :unreadable }
-    :dead => @spots[spot] = :dead
+    :flipped(bit) => @bytes[index * @shape.block_size + bit / 8] ^= u8(1) << (bit % 8)
+    :unreadable => if @conditions[index] is :sound { @conditions[index] = :unreadable }
+    :dead => @conditions[index] = :dead
   }
 }
 
-fn SimulatedMirror.spot(self, disk: Size, block: Size) -> Int {
+// Returns a copy's place in `conditions`.
+fn SimulatedMirror.index_of(self, disk: Size, block: Size) -> Int {
   require disk < @shape.disks, block < @shape.blocks
 
   disk * @shape.blocks + block
@@ -131,10 +132,10 @@ fn SimulatedMirror.store(edit self, disk: Size, block: Size, bytes: [u8]) -> Boo
   claim if result { @holds(disk, block, bytes) } else { identical(self, old self) }
   claim @keeps_other_copies(old self, disk, block)
 
-  spot = @spot(disk, block)
-  if @spots[spot] is :dead { return false }
-  @spots[spot] = :sound
-  @bytes[spot * @shape.block_size..(spot + 1) * @shape.block_size].copy_from(bytes)
+  index = @index_of(disk, block)
+  if @conditions[index] is :dead { return false }
+  @conditions[index] = :sound
+  @bytes[index * @shape.block_size..(index + 1) * @shape.block_size].copy_from(bytes)
   true
 }
 
@@ -196,7 +197,7 @@ internal spec fn SimulatedMirror.holds(self, disk: Size, block: Size, bytes: [u8
 }
 
 internal spec fn SimulatedMirror.is_dead(self, disk: Size, block: Size) -> Bool {
-  @spots[@spot(disk, block)] is :dead
+  @conditions[@index_of(disk, block)] is :dead
 }
 
 internal spec fn SimulatedMirror.keeps_copy(
