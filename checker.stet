@@ -22,30 +22,42 @@ pub table Verdict      | found_damage: Bool | is_overtaken: Bool {
   overtaken_in_mending | true               | true
 }
 
-// A block's check, from its first read to its verdict.
-pub type Check { pub readonly stamp: Stamp, pub readonly next_disk: Size = 0 }
+// How one copy read.
+type Reading =
+  | bad          // It couldn't be read, or failed the checksum.
+  | good         // It passed, and is the same as any copy that had passed before.
+  | conflicting  // It passed, but so had other bytes. Nothing can tell which are the newer.
+
+// All that's known of a block from its check, which runs from its first read to its verdict.
+pub type Check {
+  pub readonly stamp: Stamp,
+  pub readonly next_disk: Size = 0,
+  bad_disks: List<Size> = [],
+  has_good: Bool = false,
+  has_conflict: Bool = false,
+}
 
 pub type Checker {
   pub readonly disks: Positive,
   pub readonly check: Check? = none,
-  bad_disks: List<Size> = [],
 
-  // Copies are read into `good` until one passes, and into `spare` after that, so none is copied.
+  // Every check uses these two buffers. Copies are read into `good` until one passes, and into
+  // `spare` after that, so none is copied.
   good: List<u8>,
-  has_good: Bool = false,
   spare: List<u8>,
 
-  // Whether a later copy has passed too, with other bytes. Nothing can tell which are the newer.
-  has_conflict: Bool = false,
+  // The last check's list of bad disks, whose memory the next takes over. Without this, each check
+  // on a dead disk would allocate.
+  used_list: List<Size> = [],
 
   // Each check that has ended, oldest first, as its block if it was overtaken and otherwise none.
   // Only proofs have this, so it takes no memory.
   endings: ProofOnly<List<Size?>> = proof_only([]),
 }
-  claim if @check is some(check) and @has_good { crc.crc32c(0, @good) == check.stamp.checksum }
+  claim if @check is some(check) and check.has_good { crc.crc32c(0, @good) == check.stamp.checksum }
   claim if @check is some(check) { check.next_disk < @disks }
-  claim if @check is some(check) and not @has_good {
-    every disk in 0..check.next_disk { @bad_disks.has(disk) }
+  claim if @check is some(check) and not check.has_good {
+    every disk in 0..check.next_disk { check.bad_disks.has(disk) }
   }
 
 pub fn Checker.new(shape: Shape) -> Checker {
@@ -60,10 +72,8 @@ pub fn Checker.restore(shape: Shape, overtaken: ProofOnly<Size?>) -> Checker {
 }
 
 pub fn Checker.start(edit self, stamp: Stamp) {
-  @check = Check { stamp }
-  @bad_disks.clear()
-  @has_good = false
-  @has_conflict = false
+  @used_list.clear()
+  @check = Check { stamp, bad_disks: replace(edit @used_list, []) }
 }
 
 // Makes exactly one read. After the block's last copy, it mends what it can and gives its verdict.
@@ -106,71 +116,70 @@ pub fn Checker.read_next(edit self, edit findings: List<Finding>) -> Verdict? {
   // The mirror is only asked about the stamp after the last read, so its answer covers them all.
   claim before Mirror.read(_, _, _) { Mirror.first_allocated never called }
 
-  Check { stamp, next_disk: disk } = @check else panic("a check has been started")
-  passes = if @has_good {
-    read_passes(disk, stamp, edit @spare, @good, edit @has_conflict)
+  edit check = @check else panic("a check has been started")
+  Check { stamp, next_disk: disk, .. } = check
+  reading = if check.has_good {
+    read_copy(disk, stamp, edit @spare, @good)
   } else {
-    read_passes(disk, stamp, edit @good, none, edit @has_conflict)
+    read_copy(disk, stamp, edit @good, none)
   }
 
-  if passes { @has_good = true } else { @bad_disks.push(disk) }
-  if disk + 1 < @disks {
-    @check = Check { stamp, next_disk: disk + 1 }
-    return none
+  match reading {
+    :bad => check.bad_disks.push(disk)
+    :good => check.has_good = true
+    :conflicting => check.has_conflict = true
   }
+
+  check.next_disk += 1
+  if check.next_disk < @disks { return none }
 
   // This spares the proof in sharing.stet, which reads through this function, a long search.
-  prove if @has_good { crc.crc32c(0, @good) == stamp.checksum }
+  prove if check.has_good { crc.crc32c(0, @good) == stamp.checksum }
 
+  verdict = check.settle(@good, edit findings)
+  swap(edit @used_list, edit check.bad_disks)
   @check = none
-  verdict = @settle(stamp, edit findings)
   @endings = proof_only(@endings + [ending(stamp, verdict)])
   verdict
 }
 
-// `good` is a copy that has passed, if one has. It's a conflict if this one passes with other
-// bytes.
-fn read_passes(
-  disk: Size,
-  stamp: Stamp,
-  edit buffer: [u8],
-  good: [u8]?,
-  edit has_conflict: Bool,
-) -> Bool {
+// Reads one copy into the buffer. `good` is a copy that has passed, if one has.
+fn read_copy(disk: Size, stamp: Stamp, edit buffer: [u8], good: [u8]?) -> Reading {
   proved require if good is some(bytes) { crc.crc32c(0, bytes) == stamp.checksum }
   claim Mirror.read.calls.size == 1 and Mirror.read(disk, stamp.block) called
   claim every Mirror.read(_, _, bytes) returned answer {
-    bytes == buffer and result == (answer is :done and crc.crc32c(0, bytes) == stamp.checksum)
+    bytes == buffer
+      and (result is not :bad) == (answer is :done and crc.crc32c(0, bytes) == stamp.checksum)
   }
 
-  if Mirror.read(disk, stamp.block, edit buffer) is :failed { return false }
+  if Mirror.read(disk, stamp.block, edit buffer) is :failed { return :bad }
 
   // The same bytes have the same checksum. Not working it out again pays for the comparison.
-  if good is some(bytes) and bytes == buffer { return true }
-  passes = checksum(buffer) == stamp.checksum
-  if passes and good is not none { has_conflict = true }
-  passes
+  if good is some(bytes) and bytes == buffer { return :good }
+  if checksum(buffer) != stamp.checksum { return :bad }
+  if good is none { :good } else { :conflicting }
 }
 
-fn Checker.settle(self, stamp: Stamp, edit findings: List<Finding>) -> Verdict {
+// Ends a check that has read every copy. `good` holds one that passed, if one did.
+fn Check.settle(self, good: [u8], edit findings: List<Finding>) -> Verdict {
   claim if result.is_overtaken {
-    is_outdated(stamp)
+    is_outdated(@stamp)
   } else {
-    every disk in @bad_disks { is_reported(disk, stamp, findings) }
+    every disk in @bad_disks { is_reported(disk, @stamp, findings) }
   }
 
   claim every finding in findings { (old findings).has(finding) or finding is not :unverified(_) }
   claim if @has_conflict and not result.is_overtaken {
-    findings == old findings + [:conflict(stamp.block)] and result is :damaged
+    findings == old findings + [:conflict(@stamp.block)] and result is :damaged
   } else {
-    findings.has(:conflict(stamp.block)) == (old findings).has(:conflict(stamp.block))
+    findings.has(:conflict(@stamp.block)) == (old findings).has(:conflict(@stamp.block))
   }
 
-  block = stamp.block
+  block = @stamp.block
 
   // Without this, a write in the middle of the check would look like damage, a conflict or a loss.
   // Or if a disk had dropped it, that disk's old bytes would look healthy.
-  if Mirror.first_allocated(block, block + 1) != stamp { return :overtaken }
+  if Mirror.first_allocated(block, block + 1) != @stamp { return :overtaken }
   if @has_conflict {
     findings.push(:conflict(block))
     return :damaged
@@ -183,7 +192,7 @@ fn Checker.settle(self, stamp: Stamp, edit findings: List<Finding>) -> Verdict {
 
   if @bad_disks.is_empty() { return :healthy }
   for disk in @bad_disks {
-    match Mirror.mend(disk, stamp, @good) {
+    match Mirror.mend(disk, @stamp, good) {
       :done => findings.push(:mended(Spot { disk, block }))
       :failed => findings.push(:unmended(Spot { disk, block }))
       :stale => return :overtaken_in_mending
@@ -197,16 +206,18 @@ fn Checker.settle(self, stamp: Stamp, edit findings: List<Finding>) -> Verdict {
 
 // Whether the check that's under way has found this copy to be bad, and has yet to act on that.
 spec fn Checker.suspects(self, disk: Size, stamp: Stamp) -> Bool {
-  @check is some(check) and check.stamp == stamp and @bad_disks.has(disk)
+  @check is some(check) and check.stamp == stamp and check.bad_disks.has(disk)
 }
 
 internal spec fn Checker.copies_read(self) -> Int { @check?.next_disk else 0 }
 
-internal spec fn Checker.suspects_nothing(self) -> Bool { @check is none or @bad_disks.is_empty() }
+internal spec fn Checker.suspects_nothing(self) -> Bool {
+  if @check is some(check) { check.bad_disks.is_empty() } else { true }
+}
 
 // Whether a copy was bad when it was read, either since this state or in the check that it was in.
 internal spec fn Checker.has_met_damage(self, disk: Size, stamp: Stamp) -> Bool {
-  @suspects(disk, stamp) or read_passes(disk, stamp, _) returned false
+  @suspects(disk, stamp) or read_copy(disk, stamp, _) returned :bad
 }
 
 // Whether two of the copies that were read differ, though both have the stamp's checksum.
@@ -221,10 +232,11 @@ internal spec fn copies_differ(stamp: Stamp) -> Bool {
 
 // Whether the checker knows what all the reads so far have shown, if they were of one check.
 internal spec fn Checker.has_compared_every_read(self, stamp: Stamp) -> Bool {
-  @has_conflict == copies_differ(stamp)
-    and (not @has_good or any Mirror.read(_, _, held) returned :done { held == @good })
+  @check is some(check)
+    and check.has_conflict == copies_differ(stamp)
+    and (not check.has_good or any Mirror.read(_, _, held) returned :done { held == @good })
     and every Mirror.read(_, _, held) returned answer {
-      answer is :failed or crc.crc32c(0, held) != stamp.checksum or @has_good
+      answer is :failed or crc.crc32c(0, held) != stamp.checksum or check.has_good
     }
 }
 
@@ -283,8 +295,8 @@ internal spec fn Checker.is_true(self, finding: Finding) -> Bool {
     }
     :unverified(block) => any stamp: Stamp { stamp.block == block and is_outdated(stamp) }
     // `check_block`, in proved.stet, says which reads bring a check to this.
-    :conflict(block) => any Checker.settle(settled, stamp, _) returned :damaged {
-      stamp.block == block and settled.has_conflict
+    :conflict(block) => any Check.settle(settled, _, _) returned :damaged {
+      settled.stamp.block == block and settled.has_conflict
     }
   }
 }
@@ -293,7 +305,7 @@ internal spec fn Checker.is_true(self, finding: Finding) -> Bool {
 internal spec fn Checker.doubts(self, disk: Size, block: Size) -> Bool {
   @check is some(check)
     and check.stamp.block == block
-    and (@bad_disks.has(disk) or check.next_disk <= disk)
+    and (check.bad_disks.has(disk) or check.next_disk <= disk)
 }
 
 internal spec fn is_named(block: Size, findings: [Finding]) -> Bool {
@@ -306,7 +318,9 @@ internal spec fn is_named(block: Size, findings: [Finding]) -> Bool {
 }
 
 internal spec fn has_passed(disk: Size, block: Size) -> Bool {
-  any read_passes(read_disk, stamp, _) returned true { read_disk == disk and stamp.block == block }
+  any read_copy(read_disk, stamp, _) returned reading {
+    reading is not :bad and read_disk == disk and stamp.block == block
+  }
 }
 
 spec fn ending(stamp: Stamp, verdict: Verdict) -> Size? {

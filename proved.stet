@@ -77,14 +77,14 @@ pub fn collect_findings(edit patrol: Scrubber, calls: [Call]) -> List<Finding>? 
   proved require patrol.is_between_passes()
 
   // However a check is split between ticks, its reads are tested against the mirror's own stamp.
-  claim before checker.read_passes(_, stamp, _) { (old patrol.checker).was_given(stamp) }
-  claim before Mirror.mend(disk, stamp, _) { checker.read_passes(disk, stamp, _) returned false }
+  claim before checker.read_copy(_, stamp, _) { (old patrol.checker).was_given(stamp) }
+  claim before Mirror.mend(disk, stamp, _) { checker.read_copy(disk, stamp, _) returned :bad }
 
   // By the end, each copy that failed has been answered for, and nothing false has been reported.
   claim if result is some(findings) {
     every stamp: Stamp {
       every disk: Size {
-        checker.read_passes(disk, stamp, _) never returned false
+        checker.read_copy(disk, stamp, _) never returned :bad
           or checker.is_answered(disk, stamp, findings)
       }
     }
@@ -97,7 +97,7 @@ pub fn collect_findings(edit patrol: Scrubber, calls: [Call]) -> List<Finding>? 
   // If a copy failed, a finding names its block, unless after that read the copy passed a check or
   // the mirror said that the block was free.
   claim if (old patrol).is_in_place() and result is some(findings) {
-    after checker.read_passes(disk, stamp, _) returned false {
+    after checker.read_copy(disk, stamp, _) returned :bad {
       scrubber.is_resolved(disk, stamp.block, findings)
     }
   }
@@ -266,7 +266,7 @@ pub fn collect_findings_with_restarts(
   // A copy is only overwritten if it failed under that stamp, and with bytes that pass its
   // checksum.
   claim before Mirror.mend(disk, stamp, bytes) {
-    checker.read_passes(disk, stamp, _) returned false and crc.crc32c(0, bytes) == stamp.checksum
+    checker.read_copy(disk, stamp, _) returned :bad and crc.crc32c(0, bytes) == stamp.checksum
   }
 
   claim if succeeds and result is some(findings) {
@@ -276,7 +276,7 @@ pub fn collect_findings_with_restarts(
   // If a copy failed, even in a check that a restart cut short, a finding names its block, unless
   // after that read the copy passed a check or the mirror said that the block was free.
   claim if succeeds and result is some(findings) {
-    after checker.read_passes(disk, stamp, _) returned false {
+    after checker.read_copy(disk, stamp, _) returned :bad {
       scrubber.is_resolved(disk, stamp.block, findings)
     }
   }

@@ -153,8 +153,8 @@ pub fn Scrubber.tick(edit self, foreground: Size = 0) -> Tick uses mirror.Mirror
 
   // Every read is tested against the stamp that the mirror gave for it. A copy is only overwritten
   // if it failed that test, and only under that same stamp.
-  claim never uses Mirror.read except [checker.read_passes]
-  claim before checker.read_passes(_, stamp, _) { (old @checker).was_given(stamp) }
+  claim never uses Mirror.read except [checker.read_copy]
+  claim before checker.read_copy(_, stamp, _) { (old @checker).was_given(stamp) }
   claim if @checker.check is some(check) { (old @checker).was_given(check.stamp) }
   claim before Mirror.mend(disk, stamp, _) { (old @checker).has_met_damage(disk, stamp) }
 
@@ -648,7 +648,7 @@ internal spec fn Scrubber.keeps_doubts_of(self, earlier: Scrubber, findings: [Fi
 }
 
 internal spec fn Scrubber.doubts_what_failed(self, findings: [Finding]) -> Bool {
-  after checker.read_passes(disk, stamp, _) returned false {
+  after checker.read_copy(disk, stamp, _) returned :bad {
     @doubts(disk, stamp.block) or is_resolved(disk, stamp.block, findings)
   }
 }

@@ -15,9 +15,7 @@ pub fn scrub_shared(edit patrol: Scrubber, edit shared: SharedMirror, calls: [Ca
   // A copy is only overwritten if it was found to be bad, and with bytes that pass the checksum
   // that its block has at that moment. And nobody has written or freed the block since it got the
   // stamp that the copy was tested against, even with the same bytes.
-  claim before note_overwrite(disk, stamp, _, _) {
-    checker.read_passes(disk, stamp, _) returned false
-  }
+  claim before note_overwrite(disk, stamp, _, _) { checker.read_copy(disk, stamp, _) returned :bad }
 
   claim before note_overwrite(_, stamp, bytes, _) { crc.crc32c(0, bytes) == stamp.checksum }
   claim before note_overwrite(_, _, _, is_latest) { is_latest }
@@ -25,7 +23,7 @@ pub fn scrub_shared(edit patrol: Scrubber, edit shared: SharedMirror, calls: [Ca
   // This is the scrubber's half of that, which keeps the proof quick.
   claim before SharedMirror.mend(_, _, stamp, bytes) { crc.crc32c(0, bytes) == stamp.checksum }
   claim before SharedMirror.mend(_, disk, stamp, _) {
-    checker.read_passes(disk, stamp, _) returned false
+    checker.read_copy(disk, stamp, _) returned :bad
   }
 
   with Mirror = edit shared { _ = proved.collect_findings(edit patrol, calls) }
