@@ -3,6 +3,8 @@
 import crc
 import ./mirror { Mirror, Positive, Shape, Stamp, checksum }
 
+part checker_terms
+
 pub type Finding =
   | mended(Spot)      // A bad copy was overwritten from a good one.
   | unmended(Spot)    // A good copy exists, but this bad one couldn't be written.
@@ -108,8 +110,11 @@ pub fn Checker.read_next(edit self, edit findings: List<Finding>) -> Verdict? {
 
   claim every finding in findings { (old findings).has(finding) or finding is not :unverified(_) }
   claim @has_dropped_nothing_since(old self, findings)
-  claim @suspects_only_damage_since(old self)
-  claim every finding in findings { (old findings).has(finding) or (old self).is_true(finding) }
+  claim @has_noted_only_damage_since(old self)
+  claim every finding in findings {
+    (old findings).has(finding) or (old self).has_evidence_for(finding)
+  }
+
   claim (old findings).is_prefix_of(findings)
   claim if @check is not none { Mirror.first_allocated never called }
 
@@ -200,157 +205,4 @@ fn Check.settle(self, good: [u8], edit findings: List<Finding>) -> Verdict {
   }
 
   :damaged
-}
-
-// The claims above, and the scrubber's, are written in terms of these definitions.
-
-// Whether the check that's under way has found this copy to be bad, and has yet to act on that.
-spec fn Checker.suspects(self, disk: Size, stamp: Stamp) -> Bool {
-  @check is some(check) and check.stamp == stamp and check.bad_disks.has(disk)
-}
-
-internal spec fn Checker.copies_read(self) -> Int { @check?.next_disk else 0 }
-
-internal spec fn Checker.suspects_nothing(self) -> Bool {
-  if @check is some(check) { check.bad_disks.is_empty() } else { true }
-}
-
-// Whether a copy was bad when it was read, either since this state or in the check that it was in.
-internal spec fn Checker.has_met_damage(self, disk: Size, stamp: Stamp) -> Bool {
-  @suspects(disk, stamp) or read_copy(disk, stamp, _) returned :bad
-}
-
-// Whether two of the copies that were read differ, though both have the stamp's checksum.
-internal spec fn copies_differ(stamp: Stamp) -> Bool {
-  any Mirror.read(_, _, one) returned :done {
-    crc.crc32c(0, one) == stamp.checksum
-      and any Mirror.read(_, _, other) returned :done {
-        crc.crc32c(0, other) == stamp.checksum and one != other
-      }
-  }
-}
-
-// Whether the checker knows what all the reads so far have shown, if they were of one check.
-internal spec fn Checker.has_compared_every_read(self, stamp: Stamp) -> Bool {
-  @check is some(check)
-    and check.has_conflict == copies_differ(stamp)
-    and (not check.has_good or any Mirror.read(_, _, held) returned :done { held == @good })
-    and every Mirror.read(_, _, held) returned answer {
-      answer is :failed or crc.crc32c(0, held) != stamp.checksum or check.has_good
-    }
-}
-
-// Whether the mirror has said that a block was written or freed after it had this stamp.
-spec fn is_outdated(stamp: Stamp) -> Bool {
-  Mirror.mend(_, stamp, _) returned :stale
-    or any Mirror.first_allocated(start, end) returned found {
-      start <= stamp.block < end and start + 1 == end and found != stamp
-    }
-}
-
-spec fn is_reported(disk: Size, stamp: Stamp, findings: [Finding]) -> Bool {
-  spot = Spot { disk, block: stamp.block }
-  findings.has(:mended(spot))
-    or findings.has(:unmended(spot))
-    or findings.has(:lost(stamp.block))
-    or findings.has(:conflict(stamp.block))
-}
-
-internal spec fn is_answered(disk: Size, stamp: Stamp, findings: [Finding]) -> Bool {
-  is_reported(disk, stamp, findings) or is_outdated(stamp)
-}
-
-internal spec fn Checker.has_dropped_nothing_since(
-  self,
-  earlier: Checker,
-  findings: [Finding],
-) -> Bool {
-  every stamp: Stamp {
-    every disk: Size {
-      not earlier.has_met_damage(disk, stamp)
-        or @suspects(disk, stamp)
-        or is_answered(disk, stamp, findings)
-    }
-  }
-}
-
-internal spec fn Checker.suspects_only_damage_since(self, earlier: Checker) -> Bool {
-  every stamp: Stamp {
-    every disk: Size {
-      if @suspects(disk, stamp) { earlier.has_met_damage(disk, stamp) }
-    }
-  }
-}
-
-internal spec fn Checker.is_true(self, finding: Finding) -> Bool {
-  match finding {
-    :mended(spot) => any Mirror.mend(disk, stamp, _) returned :done {
-      disk == spot.disk and stamp.block == spot.block
-    }
-    :unmended(spot) => any Mirror.mend(disk, stamp, _) returned :failed {
-      disk == spot.disk and stamp.block == spot.block
-    }
-    :lost(block) => any Mirror.first_allocated(_, _) returned some(stamp) {
-      stamp.block == block and every disk in 0..@disks { @has_met_damage(disk, stamp) }
-    }
-    :unverified(block) => any stamp: Stamp { stamp.block == block and is_outdated(stamp) }
-    // `check_block`, in proved.stet, says which reads bring a check to this.
-    :conflict(block) => any Check.settle(settled, _, _) returned :damaged {
-      settled.stamp.block == block and settled.has_conflict
-    }
-  }
-}
-
-// Whether the check that's under way is of this block, and has yet to see this copy pass.
-internal spec fn Checker.doubts(self, disk: Size, block: Size) -> Bool {
-  @check is some(check)
-    and check.stamp.block == block
-    and (check.bad_disks.has(disk) or check.next_disk <= disk)
-}
-
-internal spec fn is_named(block: Size, findings: [Finding]) -> Bool {
-  any finding in findings {
-    match finding {
-      :mended(spot) | :unmended(spot) => spot.block == block
-      :lost(named) | :unverified(named) | :conflict(named) => named == block
-    }
-  }
-}
-
-internal spec fn has_passed(disk: Size, block: Size) -> Bool {
-  any read_copy(read_disk, stamp, _) returned reading {
-    reading is not :bad and read_disk == disk and stamp.block == block
-  }
-}
-
-spec fn ending(stamp: Stamp, verdict: Verdict) -> Size? {
-  if verdict.is_overtaken { stamp.block } else { none }
-}
-
-// Whether the last check to end was of this block, and was overtaken.
-internal spec fn Checker.was_just_overtaken(self, block: Size) -> Bool {
-  @endings.size > 0 and @endings[@endings.size - 1] == block
-}
-
-internal spec fn Checker.follows(self, earlier: Checker) -> Bool {
-  earlier.endings.is_prefix_of(@endings)
-}
-
-// Whether a finding that calls a block unverified has two overtaken checks of it to show, one
-// straight after the other. The second has to have ended since the earlier state.
-internal spec fn Checker.has_tried_twice(self, earlier: Checker, finding: Finding) -> Bool {
-  if finding is :unverified(block) {
-    any second in max(earlier.endings.size, 1)..@endings.size {
-      @endings[second - 1] == block and @endings[second] == block
-    }
-  } else {
-    true
-  }
-}
-
-// Whether this is the mirror's latest answer. If it has given none since this state, the stamp has
-// to be the one that was being checked then.
-internal spec fn Checker.was_given(self, stamp: Stamp) -> Bool {
-  (last Mirror.first_allocated returned some(latest) and latest == stamp)
-    or (Mirror.first_allocated never called and @check?.stamp == stamp)
 }

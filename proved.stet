@@ -85,20 +85,20 @@ pub fn collect_findings(edit patrol: Scrubber, calls: [Call]) -> List<Finding>? 
     every stamp: Stamp {
       every disk: Size {
         checker.read_copy(disk, stamp, _) never returned :bad
-          or checker.is_answered(disk, stamp, findings)
+          or checker.is_reported_or_outdated(disk, stamp, findings)
       }
     }
   }
 
   claim if result is some(findings) {
-    every finding in findings { (old patrol.checker).is_true(finding) }
+    every finding in findings { (old patrol.checker).has_evidence_for(finding) }
   }
 
   // If a copy failed, a finding names its block, unless after that read the copy passed a check or
   // the mirror said that the block was free.
   claim if (old patrol).is_in_place() and result is some(findings) {
     after checker.read_copy(disk, stamp, _) returned :bad {
-      scrubber.is_resolved(disk, stamp.block, findings)
+      scrubber.is_named_or_cleared(disk, stamp.block, findings)
     }
   }
 
@@ -109,8 +109,8 @@ pub fn collect_findings(edit patrol: Scrubber, calls: [Call]) -> List<Finding>? 
       patrol.is_in_place() and patrol.doubts_what_failed(findings)
     }
 
-    invariant patrol.checker.suspects_only_damage_since(old patrol.checker)
-    invariant every finding in findings { (old patrol.checker).is_true(finding) }
+    invariant patrol.checker.has_noted_only_damage_since(old patrol.checker)
+    invariant every finding in findings { (old patrol.checker).has_evidence_for(finding) }
     invariant if patrol.checker.check is some(check) { (old patrol.checker).was_given(check.stamp) }
 
     match call {
@@ -270,14 +270,14 @@ pub fn collect_findings_with_restarts(
   }
 
   claim if succeeds and result is some(findings) {
-    every finding in findings { (old patrol.checker).is_true(finding) }
+    every finding in findings { (old patrol.checker).has_evidence_for(finding) }
   }
 
   // If a copy failed, even in a check that a restart cut short, a finding names its block, unless
   // after that read the copy passed a check or the mirror said that the block was free.
   claim if succeeds and result is some(findings) {
     after checker.read_copy(disk, stamp, _) returned :bad {
-      scrubber.is_resolved(disk, stamp.block, findings)
+      scrubber.is_named_or_cleared(disk, stamp.block, findings)
     }
   }
 
@@ -285,8 +285,8 @@ pub fn collect_findings_with_restarts(
   for (restart, call) in calls {
     invariant patrol.shape == old patrol.shape
     invariant patrol.is_in_place() and patrol.doubts_what_failed(findings)
-    invariant patrol.checker.suspects_only_damage_since(old patrol.checker)
-    invariant every finding in findings { (old patrol.checker).is_true(finding) }
+    invariant patrol.checker.has_noted_only_damage_since(old patrol.checker)
+    invariant every finding in findings { (old patrol.checker).has_evidence_for(finding) }
 
     if restart is some(options) { patrol = restarted(patrol, mirror_number, options) }
     match call {

@@ -176,8 +176,8 @@ pub fn Scrubber.tick(edit self, foreground: Size = 0) -> Tick uses mirror.Mirror
   // Each bad copy that's read is mended or reported when its block's check ends, unless the mirror
   // says that the block has been written or freed. And each finding is true.
   claim @checker.has_dropped_nothing_since(old @checker, result.findings)
-  claim @checker.suspects_only_damage_since(old @checker)
-  claim every finding in result.findings { (old @checker).is_true(finding) }
+  claim @checker.has_noted_only_damage_since(old @checker)
+  claim every finding in result.findings { (old @checker).has_evidence_for(finding) }
 
   // A copy that fails stays in doubt until a finding names its block, it passes a later check or
   // the mirror says that its block is free. Nothing is in doubt once a pass is complete.
@@ -248,7 +248,7 @@ pub fn Scrubber.tick(edit self, foreground: Size = 0) -> Tick uses mirror.Mirror
     decreases (allowance - tick.reads) + (@options.skip_budget - skips)
     invariant @has_skipped_nothing_since(old self)
     invariant @checker.has_dropped_nothing_since(old @checker, tick.findings)
-    invariant @checker.suspects_only_damage_since(old @checker)
+    invariant @checker.has_noted_only_damage_since(old @checker)
     invariant if @checker.check is some(check) { (old @checker).was_given(check.stamp) }
     invariant (tick.reads + skips == 0
         and identical(self, Scrubber { ..old self, waits_left: @waits_left }))
@@ -262,10 +262,10 @@ pub fn Scrubber.tick(edit self, foreground: Size = 0) -> Tick uses mirror.Mirror
         or @checker.copies_read() == (old @checker).copies_read() + tick.reads
     }
 
-    invariant every finding in tick.findings { (old @checker).is_true(finding) }
+    invariant every finding in tick.findings { (old @checker).has_evidence_for(finding) }
     invariant if (old self).is_in_place() {
       @has_followed_up_since(old self, tick.findings)
-        and @checker.follows(old @checker)
+        and @checker.keeps_endings_of(old @checker)
         and every finding in tick.findings { @checker.has_tried_twice(old @checker, finding) }
     }
 
@@ -403,14 +403,14 @@ fn Scrubber.step(edit self, edit findings: List<Finding>) -> Bool {
   claim Mirror.read.calls.size == Int(result)
   claim @has_skipped_nothing_since(old self)
   claim @checker.has_dropped_nothing_since(old @checker, findings)
-  claim @checker.suspects_only_damage_since(old @checker)
+  claim @checker.has_noted_only_damage_since(old @checker)
   claim every finding in findings {
-    (old findings).has(finding) or (old @checker).is_true(finding)
+    (old findings).has(finding) or (old @checker).has_evidence_for(finding)
   }
 
   claim if (old self).is_in_place() { @has_followed_up_since(old self, findings) }
   claim if (old self).is_in_place() {
-    @checker.follows(old @checker) and every finding in findings {
+    @checker.keeps_endings_of(old @checker) and every finding in findings {
       (old findings).has(finding) or @checker.has_tried_twice(old @checker, finding)
     }
   }
@@ -456,7 +456,7 @@ fn Scrubber.find_block(edit self) {
   }
 
   claim if (old self).is_in_place() { @is_in_place() and @keeps_doubts_of(old self, []) }
-  claim @checker.suspects_nothing()
+  claim @checker.has_noted_nothing()
   claim if @checker.check is some(check) { (old @checker).was_given(check.stamp) }
 
   span = @unchecked()
@@ -489,7 +489,7 @@ fn Scrubber.read_next(edit self, edit findings: List<Finding>) {
 
   claim if (old self).is_in_place() { @has_followed_up_since(old self, findings) }
   claim if (old self).is_in_place() {
-    @checker.follows(old @checker) and every finding in findings {
+    @checker.keeps_endings_of(old @checker) and every finding in findings {
       (old findings).has(finding) or @checker.has_tried_twice(old @checker, finding)
     }
   }
@@ -635,21 +635,23 @@ internal spec fn Scrubber.doubts_nothing(self) -> Bool {
   @checker.check is none and @offset >= @rewound_from and @route.is_finished()
 }
 
-internal spec fn is_resolved(disk: Size, block: Size, findings: [Finding]) -> Bool {
+internal spec fn is_named_or_cleared(disk: Size, block: Size, findings: [Finding]) -> Bool {
   checker.is_named(block, findings) or checker.has_passed(disk, block) or is_called_free(block)
 }
 
 internal spec fn Scrubber.keeps_doubts_of(self, earlier: Scrubber, findings: [Finding]) -> Bool {
   every block: Size {
     every disk: Size {
-      not earlier.doubts(disk, block) or @doubts(disk, block) or is_resolved(disk, block, findings)
+      not earlier.doubts(disk, block)
+        or @doubts(disk, block)
+        or is_named_or_cleared(disk, block, findings)
     }
   }
 }
 
 internal spec fn Scrubber.doubts_what_failed(self, findings: [Finding]) -> Bool {
   after checker.read_copy(disk, stamp, _) returned :bad {
-    @doubts(disk, stamp.block) or is_resolved(disk, stamp.block, findings)
+    @doubts(disk, stamp.block) or is_named_or_cleared(disk, stamp.block, findings)
   }
 }
 
