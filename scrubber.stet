@@ -1,4 +1,7 @@
 // A background scrubber for mirrored blocks. Call `tick` now and then, inside a `with Mirror`.
+//
+// `checkpoint` and `restore` are in restoring.stet. walk.stet has the steps that a tick takes, and
+// scrubber_terms.stet defines the words that the claims use.
 
 pub module
 
@@ -8,6 +11,8 @@ import ./checkpoint as checkpoints { Checkpoint }
 import ./mirror { Mirror, Positive, Shape }
 import ./report as reports
 import ./route { Route }
+
+part restoring, scrubber_terms, walk
 
 pub type Finding = checker.Finding
 pub type Spot = checker.Spot
@@ -278,116 +283,6 @@ pub fn Scrubber.tick(edit self, foreground: Size = 0) -> Tick uses mirror.Mirror
   tick
 }
 
-// Whether the latest pass has covered the segment that this block is in.
-pub fn Scrubber.has_covered(self, block: Size) -> Bool {
-  require block < @shape.blocks
-
-  @route.has_covered(block / @options.segment_blocks)
-}
-
-// Returns bytes that `restore` can go on from. They take at most 512 bytes, plus two bits for each
-// region. `mirror_number` is any number that tells this mirror from your others.
-pub fn Scrubber.checkpoint(self, mirror_number: Int) -> List<u8> uses nothing {
-  claim never panics
-  claim any saved: Checkpoint {
-    saved.is_held_in(result) and @is_saved_as(saved) and saved.mirror_number == mirror_number
-  }
-
-  // The block may be written or repaired before a restore, so what a check has seen of it is left
-  // out, and it counts as not started on. `rewound_from` still says if this is its second check.
-  offset = if @checker.check is none { @offset } else { @offset - 1 }
-  Checkpoint {
-    mirror_number,
-    shape: @shape,
-    segment_blocks: @options.segment_blocks,
-    region_segments: @options.region_segments,
-    is_paused: @is_paused,
-    report: @report,
-    route: @route.progress(),
-    offset,
-    rewound_from: @rewound_from,
-    is_segment_damaged: @is_segment_damaged,
-  }.encode()
-}
-
-// Returns a scrubber that goes on from a checkpoint, with these options' budgets and
-// `whole_checks`.
-pub fn Scrubber.restore(
-  bytes: [u8],
-  mirror_number: Int,
-  shape: Shape,
-  options: Options = Options {},
-) -> Scrubber fails Refusal uses nothing {
-  // Whatever the bytes are, a scrubber that comes of them is one that a tick's claims hold for.
-  claim never panics
-  claim terminates
-  claim if succeeds {
-    result.shape == shape
-      and result.options == options
-      and result.checker.check is none
-      and result.waits_left == 16
-      and result.is_in_place()
-      and result.report.is_in_range(shape.blocks)
-  }
-
-  // A scrubber's own checkpoint is only refused for the reasons that the caller is given, and
-  // otherwise gives that scrubber back.
-  claim every original: Scrubber {
-    every saved: Checkpoint {
-      if saved.is_held_in(bytes) and original.is_saved_as(saved) {
-        if saved.mirror_number != mirror_number or original.shape != shape {
-          fails :another_mirror
-        } else if not original.options.has_layout_of(options) {
-          fails :another_layout
-        } else if original.is_in_place() and original.report.is_in_range(shape.blocks) {
-          succeeds and result.goes_on_from(original)
-        }
-      }
-    }
-  }
-
-  saved = Checkpoint.decode(bytes) else fail :damaged
-  if saved.mirror_number != mirror_number or saved.shape != shape { fail :another_mirror }
-  if saved.segment_blocks != options.segment_blocks
-      or saved.region_segments != options.region_segments {
-    fail :another_layout
-  }
-
-  // A checksum can be forged, so all that a tick relies on is tested too.
-  segments = shape.blocks.ceil_div(options.segment_blocks)
-  restored = Route.restore(segments, options.region_segments, saved.route)
-  prove every original: Scrubber {
-    if original.is_saved_as(saved) {
-      original.route.segments == segments
-        and original.route.region_segments == options.region_segments
-    }
-  }
-
-  route = restored else fail :damaged
-  if not saved.has_place_on(route) or not saved.report.can_go_on(shape.blocks) { fail :damaged }
-
-  overtaken: ProofOnly<Size?> = proof_only(saved.rechecked_block(route))
-  Scrubber {
-    shape,
-    options,
-    is_paused: saved.is_paused,
-    report: saved.report,
-    route,
-    checker: Checker.restore(shape, overtaken),
-    offset: saved.offset,
-    rewound_from: saved.rewound_from,
-    is_segment_damaged: saved.is_segment_damaged,
-  }
-}
-
-fn Scrubber.start_pass(edit self) {
-  proved require @route.is_finished()
-  claim not @route.is_finished() and @is_between_passes()
-
-  @route.restart()
-  @report.start_pass()
-}
-
 // Whether a tick leaves its next check for later, since it has no room for all of it. Its first is
 // never put off, or short ticks could hold up the pass for good.
 fn Scrubber.puts_off_check(self, reads: Size, allowance: Int) -> Bool {
@@ -397,284 +292,9 @@ fn Scrubber.puts_off_check(self, reads: Size, allowance: Int) -> Bool {
     and allowance - reads < @shape.disks
 }
 
-// Takes the smallest step of a pass, and returns whether that made a read.
-fn Scrubber.step(edit self, edit findings: List<Finding>) -> Bool {
-  proved require not @route.is_finished()
-  claim Mirror.read.calls.size == Int(result)
-  claim @has_skipped_nothing_since(old self)
-  claim @checker.has_dropped_nothing_since(old @checker, findings)
-  claim @checker.has_noted_only_damage_since(old @checker)
-  claim every finding in findings {
-    (old findings).has(finding) or (old @checker).has_evidence_for(finding)
-  }
+// Whether the latest pass has covered the segment that this block is in.
+pub fn Scrubber.has_covered(self, block: Size) -> Bool {
+  require block < @shape.blocks
 
-  claim if (old self).is_in_place() { @has_followed_up_since(old self, findings) }
-  claim if (old self).is_in_place() {
-    @checker.keeps_endings_of(old @checker) and every finding in findings {
-      (old findings).has(finding) or @checker.has_tried_twice(old @checker, finding)
-    }
-  }
-
-  claim (old findings).is_prefix_of(findings)
-  claim @route.is_finished() or @is_further_than(old self)
-  claim if @checker.check is some(check) { (old @checker).was_given(check.stamp) }
-  claim if not result { old @checker.check is none and @checker.check is none }
-  claim @checker.check is none or @checker.copies_read() == (old @checker).copies_read() + 1
-
-  // The type claims this too, but the proof in sharing.stet would run out of steps in showing it.
-  claim if @checker.check is some(check) {
-    @offset > 0 and check.stamp.block == @unchecked().start - 1
-  }
-
-  if @checker.check is none { @find_block() }
-  has_block = @checker.check is not none
-  if has_block { @read_next(edit findings) }
-  if @checker.check is none and @unchecked().is_empty() { @finish_segment() }
-  has_block
-}
-
-// The blocks start..end.
-data Span { start: Size, end: Size }
-
-fn Span.is_empty(self) -> Bool { @start >= @end }
-
-// Returns the blocks of the current segment that haven't been started on.
-fn Scrubber.unchecked(self) -> Span {
-  segment = @route.current() else return Span { start: 0, end: 0 }
-  first = segment * @options.segment_blocks
-  Span { start: first + @offset, end: min(first + @options.segment_blocks, @shape.blocks) }
-}
-
-// Starts the checker on the segment's next allocated block, or else passes over the rest of it.
-fn Scrubber.find_block(edit self) {
-  proved require @checker.check is none and not @route.is_finished()
-  claim @has_skipped_nothing_since(old self)
-  claim if (old self).unchecked().is_empty() {
-    identical(self, old self)
-  } else {
-    @is_further_than(old self)
-  }
-
-  claim if (old self).is_in_place() { @is_in_place() and @keeps_doubts_of(old self, []) }
-  claim @checker.has_noted_nothing()
-  claim if @checker.check is some(check) { (old @checker).was_given(check.stamp) }
-
-  span = @unchecked()
-  if span.is_empty() { return }
-  if Mirror.first_allocated(span.start, span.end) is some(stamp) {
-    @checker.start(stamp)
-    @offset += stamp.block + 1 - span.start
-  } else {
-    @offset += span.end - span.start
-  }
-}
-
-fn Scrubber.read_next(edit self, edit findings: List<Finding>) {
-  claim @has_skipped_nothing_since(old self)
-  claim @is_further_than(old self)
-
-  // Only real damage marks the segment for a search, and nothing here clears the mark.
-  claim @is_segment_damaged
-    == (old @is_segment_damaged
-      or Checker.read_next returned some(:damaged)
-      or Checker.read_next returned some(:overtaken_in_mending))
-
-  // After an overtaken check, the block is either the next to be checked or named as unverified.
-  claim if old @checker.check is some(check) {
-    spec is_given_up = (any Checker.read_next returned some(verdict) { verdict.is_overtaken })
-      and @unchecked().start != check.stamp.block
-    count_unverified(findings) == count_unverified(old findings) + Int(is_given_up)
-      and if is_given_up { findings.last() == :unverified(check.stamp.block) }
-  }
-
-  claim if (old self).is_in_place() { @has_followed_up_since(old self, findings) }
-  claim if (old self).is_in_place() {
-    @checker.keeps_endings_of(old @checker) and every finding in findings {
-      (old findings).has(finding) or @checker.has_tried_twice(old @checker, finding)
-    }
-  }
-
-  outcome = @checker.read_next(edit findings)
-  @report.count_read(outcome)
-  verdict = outcome else return
-  if verdict.found_damage { @is_segment_damaged = true }
-  if not verdict.is_overtaken { return }
-
-  // A write doesn't heal a dead spot, or damage that came after it, so the block is checked again.
-  // That's only done once, or a busy block could hold up the pass for good.
-  if @offset > @rewound_from {
-    @rewound_from = @offset
-    @offset -= 1
-  } else {
-    findings.push(:unverified(@unchecked().start - 1))
-  }
-}
-
-fn Scrubber.finish_segment(edit self) {
-  proved require @checker.check is none and @unchecked().is_empty()
-  claim @has_skipped_nothing_since(old self)
-  claim @route.is_finished() or @is_further_than(old self)
-  claim @is_in_place()
-
-  // A search goes back over segments that were covered before, and those only count once.
-  if @route.current() is some(segment) and not @route.has_covered(segment) {
-    @report.covered_blocks += @offset
-  }
-
-  @route.advance(@is_segment_damaged)
-  @offset = 0
-  @rewound_from = 0
-  @is_segment_damaged = false
-}
-
-// The claims above are written in terms of these definitions, which are never compiled.
-
-// Whether the latest pass has no more to do about one copy of a block.
-spec fn Scrubber.is_behind(self, disk: Size, block: Size) -> Bool {
-  segment = block / @options.segment_blocks
-  is_pending =
-    @checker.check is some(check) and check.stamp.block == block and disk >= check.next_disk
-  @route.has_covered(segment)
-    or (@route.current() == segment and block < @unchecked().start and not is_pending)
-}
-
-// The same, for a pass that's under way. Between passes, the scrubber isn't past anything.
-internal spec fn Scrubber.is_past(self, disk: Size, block: Size) -> Bool {
-  not @route.is_finished() and @is_behind(disk, block)
-}
-
-spec fn Scrubber.has_skipped_nothing_since(self, earlier: Scrubber) -> Bool {
-  every block in 0..@shape.blocks {
-    every disk in 0..@shape.disks {
-      if @is_behind(disk, block) {
-        earlier.is_past(disk, block) or is_accounted_for(disk, block)
-      }
-    }
-  }
-}
-
-// Whether the next read will be the first of a pass.
-internal spec fn Scrubber.is_between_passes(self) -> Bool {
-  @checker.check is none and every block in 0..@shape.blocks {
-    every disk in 0..@shape.disks { not @is_past(disk, block) }
-  }
-}
-
-// Whether a copy has been read, or the mirror has said that its block is free.
-internal spec fn is_accounted_for(disk: Size, block: Size) -> Bool {
-  Mirror.read(disk, block) called or is_called_free(block)
-}
-
-spec fn is_called_free(block: Size) -> Bool {
-  any Mirror.first_allocated(start, end) returned found {
-    start <= block < if found is some(stamp) { stamp.block } else { end }
-  }
-}
-
-// Whether the scrubber has gone back by one block at most, and only to the one whose check was just
-// overtaken. A new scrubber is in place, and stays so.
-internal spec fn Scrubber.is_in_place(self) -> Bool {
-  @offset <= @options.segment_blocks
-    and (@rewound_from == 0 or not @route.is_finished())
-    and if @checker.check is some(check) {
-      @offset > @rewound_from
-        or (@offset == @rewound_from and @checker.was_just_overtaken(check.stamp.block))
-    } else {
-      @offset >= @rewound_from
-        or (@offset + 1 == @rewound_from
-          and not @unchecked().is_empty()
-          and @checker.was_just_overtaken(@unchecked().start))
-    }
-}
-
-spec fn Scrubber.is_saved_as(self, saved: Checkpoint) -> Bool {
-  saved.shape == @shape
-    and saved.segment_blocks == @options.segment_blocks
-    and saved.region_segments == @options.region_segments
-    and saved.is_paused == @is_paused
-    and saved.report == @report
-    and saved.route.describes(@route)
-    and saved.offset == @offset - Int(@checker.check is not none)
-    and saved.rewound_from == @rewound_from
-    and saved.is_segment_damaged == @is_segment_damaged
-}
-
-internal spec fn Options.has_layout_of(self, other: Options) -> Bool {
-  @segment_blocks == other.segment_blocks and @region_segments == other.region_segments
-}
-
-// Whether this is the original again, apart from its options, and a check that has to start over.
-internal spec fn Scrubber.goes_on_from(self, original: Scrubber) -> Bool {
-  @report == original.report
-    and @is_paused == original.is_paused
-    and @route.is_same_as(original.route)
-    and @offset == original.offset - Int(original.checker.check is not none)
-    and @rewound_from == original.rewound_from
-    and @is_segment_damaged == original.is_segment_damaged
-    and every block: Size {
-      if @checker.was_just_overtaken(block) { original.checker.was_just_overtaken(block) }
-    }
-}
-
-// Whether no doubt has been dropped, either an earlier one or one that a read has raised since.
-spec fn Scrubber.has_followed_up_since(self, earlier: Scrubber, findings: [Finding]) -> Bool {
-  @is_in_place() and @keeps_doubts_of(earlier, findings) and @doubts_what_failed(findings)
-}
-
-// Whether a copy is in a check that it hasn't passed, or in the block that's to be checked next, as
-// one is after an overtaken check or a restart.
-spec fn Scrubber.doubts(self, disk: Size, block: Size) -> Bool {
-  is_next = @checker.check is none
-    and not @route.is_finished()
-    and not @unchecked().is_empty()
-    and @unchecked().start == block
-  disk < @shape.disks and (@checker.doubts(disk, block) or is_next)
-}
-
-internal spec fn Scrubber.doubts_nothing(self) -> Bool {
-  @checker.check is none and @offset >= @rewound_from and @route.is_finished()
-}
-
-internal spec fn is_named_or_cleared(disk: Size, block: Size, findings: [Finding]) -> Bool {
-  checker.is_named(block, findings) or checker.has_passed(disk, block) or is_called_free(block)
-}
-
-internal spec fn Scrubber.keeps_doubts_of(self, earlier: Scrubber, findings: [Finding]) -> Bool {
-  every block: Size {
-    every disk: Size {
-      not earlier.doubts(disk, block)
-        or @doubts(disk, block)
-        or is_named_or_cleared(disk, block, findings)
-    }
-  }
-}
-
-internal spec fn Scrubber.doubts_what_failed(self, findings: [Finding]) -> Bool {
-  after checker.read_copy(disk, stamp, _) returned :bad {
-    @doubts(disk, stamp.block) or is_named_or_cleared(disk, stamp.block, findings)
-  }
-}
-
-spec fn count_unverified(findings: [Finding]) -> Int {
-  findings.count(finding => finding is :unverified(_))
-}
-
-// What the pass has left to do, from coarse to fine. A part may only grow if one before it shrinks.
-internal spec fn Scrubber.work_left(self) -> (Int, Int, Int, Int, Int, Int, Int) {
-  copies = if @checker.check is some(check) { @shape.disks - check.next_disk } else { 0 }
-  rewinds = max(@shape.blocks - @rewound_from, 0)
-  blocks = max(@shape.blocks - @offset, 0)
-  (
-    Int(@route.is_finished()),
-    @route.steps_left(),
-    @route.search_left(),
-    rewinds,
-    blocks,
-    copies,
-    @waits_left,
-  )
-}
-
-spec fn Scrubber.is_further_than(self, earlier: Scrubber) -> Bool {
-  @work_left() < earlier.work_left()
+  @route.has_covered(block / @options.segment_blocks)
 }

@@ -1,0 +1,141 @@
+// Walks through the route's current segment, a step at a time.
+
+part of scrubber
+
+fn Scrubber.start_pass(edit self) {
+  proved require @route.is_finished()
+  claim not @route.is_finished() and @is_between_passes()
+
+  @route.restart()
+  @report.start_pass()
+}
+
+// Takes the smallest step of a pass, and returns whether that made a read.
+fn Scrubber.step(edit self, edit findings: List<Finding>) -> Bool {
+  proved require not @route.is_finished()
+  claim Mirror.read.calls.size == Int(result)
+  claim @has_skipped_nothing_since(old self)
+  claim @checker.has_dropped_nothing_since(old @checker, findings)
+  claim @checker.has_noted_only_damage_since(old @checker)
+  claim every finding in findings {
+    (old findings).has(finding) or (old @checker).has_evidence_for(finding)
+  }
+
+  claim if (old self).is_in_place() { @has_followed_up_since(old self, findings) }
+  claim if (old self).is_in_place() {
+    @checker.keeps_endings_of(old @checker) and every finding in findings {
+      (old findings).has(finding) or @checker.has_tried_twice(old @checker, finding)
+    }
+  }
+
+  claim (old findings).is_prefix_of(findings)
+  claim @route.is_finished() or @is_further_than(old self)
+  claim if @checker.check is some(check) { (old @checker).was_given(check.stamp) }
+  claim if not result { old @checker.check is none and @checker.check is none }
+  claim @checker.check is none or @checker.copies_read() == (old @checker).copies_read() + 1
+
+  // The type claims this too, but the proof in sharing.stet would run out of steps in showing it.
+  claim if @checker.check is some(check) {
+    @offset > 0 and check.stamp.block == @unchecked().start - 1
+  }
+
+  if @checker.check is none { @find_block() }
+  has_block = @checker.check is not none
+  if has_block { @read_next(edit findings) }
+  if @checker.check is none and @unchecked().is_empty() { @finish_segment() }
+  has_block
+}
+
+// The blocks start..end.
+data Span { start: Size, end: Size }
+
+fn Span.is_empty(self) -> Bool { @start >= @end }
+
+// Returns the blocks of the current segment that haven't been started on.
+fn Scrubber.unchecked(self) -> Span {
+  segment = @route.current() else return Span { start: 0, end: 0 }
+  first = segment * @options.segment_blocks
+  Span { start: first + @offset, end: min(first + @options.segment_blocks, @shape.blocks) }
+}
+
+// Starts the checker on the segment's next allocated block, or else passes over the rest of it.
+fn Scrubber.find_block(edit self) {
+  proved require @checker.check is none and not @route.is_finished()
+  claim @has_skipped_nothing_since(old self)
+  claim if (old self).unchecked().is_empty() {
+    identical(self, old self)
+  } else {
+    @is_further_than(old self)
+  }
+
+  claim if (old self).is_in_place() { @is_in_place() and @keeps_doubts_of(old self, []) }
+  claim @checker.has_noted_nothing()
+  claim if @checker.check is some(check) { (old @checker).was_given(check.stamp) }
+
+  span = @unchecked()
+  if span.is_empty() { return }
+  if Mirror.first_allocated(span.start, span.end) is some(stamp) {
+    @checker.start(stamp)
+    @offset += stamp.block + 1 - span.start
+  } else {
+    @offset += span.end - span.start
+  }
+}
+
+fn Scrubber.read_next(edit self, edit findings: List<Finding>) {
+  claim @has_skipped_nothing_since(old self)
+  claim @is_further_than(old self)
+
+  // Only real damage marks the segment for a search, and nothing here clears the mark.
+  claim @is_segment_damaged
+    == (old @is_segment_damaged
+      or Checker.read_next returned some(:damaged)
+      or Checker.read_next returned some(:overtaken_in_mending))
+
+  // After an overtaken check, the block is either the next to be checked or named as unverified.
+  claim if old @checker.check is some(check) {
+    spec is_given_up = (any Checker.read_next returned some(verdict) { verdict.is_overtaken })
+      and @unchecked().start != check.stamp.block
+    count_unverified(findings) == count_unverified(old findings) + Int(is_given_up)
+      and if is_given_up { findings.last() == :unverified(check.stamp.block) }
+  }
+
+  claim if (old self).is_in_place() { @has_followed_up_since(old self, findings) }
+  claim if (old self).is_in_place() {
+    @checker.keeps_endings_of(old @checker) and every finding in findings {
+      (old findings).has(finding) or @checker.has_tried_twice(old @checker, finding)
+    }
+  }
+
+  outcome = @checker.read_next(edit findings)
+  @report.count_read(outcome)
+  verdict = outcome else return
+  if verdict.found_damage { @is_segment_damaged = true }
+  if not verdict.is_overtaken { return }
+
+  // A write doesn't heal a dead spot, or damage that came after it, so the block is checked again.
+  // That's only done once, or a busy block could hold up the pass for good.
+  if @offset > @rewound_from {
+    @rewound_from = @offset
+    @offset -= 1
+  } else {
+    findings.push(:unverified(@unchecked().start - 1))
+  }
+}
+
+fn Scrubber.finish_segment(edit self) {
+  proved require @checker.check is none and @unchecked().is_empty()
+  claim @has_skipped_nothing_since(old self)
+  claim @route.is_finished() or @is_further_than(old self)
+  claim @is_in_place()
+
+  // A search goes back over segments that were covered before, and those only count once.
+  if @route.current() is some(segment) and not @route.has_covered(segment) {
+    @report.covered_blocks += @offset
+  }
+
+  @route.advance(@is_segment_damaged)
+  @offset = 0
+  @rewound_from = 0
+  @is_segment_damaged = false
+}
