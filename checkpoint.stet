@@ -2,6 +2,7 @@
 
 import bytes { Bytes }
 import ./mirror { Positive, Shape, checksum }
+import ./place { Place }
 import ./report { Report }
 import ./route { PowerOfTwo, Progress, Route }
 
@@ -30,8 +31,10 @@ pub data Checkpoint {
   is_paused: Bool,
   report: Report,
   route: Progress,
+
+  // These three hold a Place. Their names are in the saved bytes, so they can't become one field.
   offset: Size,
-  rewound_from: Size,
+  rewound_from: Size,  // One more than `rechecked`, or 0 for none.
   is_segment_damaged: Bool,
 }
 
@@ -56,7 +59,11 @@ pub fn Checkpoint.decode(saved: [u8]) -> Checkpoint? {
   bytes.try_decode<Checkpoint>(body)
 }
 
-// Whether its place is within the route's current segment, and has gone back by one block at most.
+pub fn Checkpoint.place(self) -> Place {
+  Place { offset: @offset, rechecked: Size.of(@rewound_from - 1), has_damage: @is_segment_damaged }
+}
+
+// Whether its place is within the route's current segment.
 pub fn Checkpoint.has_place_on(self, route: Route) -> Bool {
   blocks = if not route.is_finished() and route.current() is some(segment) {
     min(@segment_blocks, @shape.blocks - segment * @segment_blocks)
@@ -64,7 +71,7 @@ pub fn Checkpoint.has_place_on(self, route: Route) -> Bool {
     0
   }
 
-  @offset <= blocks and @rewound_from <= min(@offset + 1, blocks)
+  @place().fits_in(blocks)
 }
 
 internal spec fn Checkpoint.is_held_in(self, saved: [u8]) -> Bool {
@@ -75,5 +82,5 @@ internal spec fn Checkpoint.is_held_in(self, saved: [u8]) -> Bool {
 // The block that's due for its second check, if there's one.
 internal spec fn Checkpoint.rechecked_block(self, route: Route) -> Size? {
   segment = try route.current()
-  if @offset < @rewound_from { Size.of(segment * @segment_blocks + @offset) } else { none }
+  if @place().is_second_check() { Size.of(segment * @segment_blocks + @offset) } else { none }
 }

@@ -134,14 +134,16 @@ pub fn finish_pass(edit patrol: Scrubber, foreground: Size) {
   claim terminates
 
   loop {
+    spec left = patrol.work_left()
+
     decreases (
-      patrol.work_left().0,
-      patrol.work_left().1,
-      patrol.work_left().2,
-      patrol.work_left().3,
-      patrol.work_left().4,
-      patrol.work_left().5,
-      patrol.work_left().6,
+      left.start,
+      left.patrol_steps,
+      left.search_segments,
+      left.blocks,
+      left.checks,
+      left.calls,
+      left.waits,
     )
 
     if patrol.tick(foreground).completed_pass { return }

@@ -11,8 +11,7 @@ pub fn Scrubber.checkpoint(self, mirror_number: Int) -> List<u8> uses nothing {
   }
 
   // The block may be written or repaired before a restore, so what a check has seen of it is left
-  // out, and it counts as not started on. `rewound_from` still says if this is its second check.
-  offset = if @checker.check is none { @offset } else { @offset - 1 }
+  // out. The place is still on that block, and still says if this is its second check.
   Checkpoint {
     mirror_number,
     shape: @shape,
@@ -21,9 +20,9 @@ pub fn Scrubber.checkpoint(self, mirror_number: Int) -> List<u8> uses nothing {
     is_paused: @is_paused,
     report: @report,
     route: @route.progress(),
-    offset,
-    rewound_from: @rewound_from,
-    is_segment_damaged: @is_segment_damaged,
+    offset: @place.offset,
+    rewound_from: if @place.rechecked is some(at) { at + 1 } else { 0 },
+    is_segment_damaged: @place.has_damage,
   }.encode()
 }
 
@@ -91,9 +90,7 @@ pub fn Scrubber.restore(
     report: saved.report,
     route,
     checker: Checker.restore(shape, overtaken),
-    offset: saved.offset,
-    rewound_from: saved.rewound_from,
-    is_segment_damaged: saved.is_segment_damaged,
+    place: saved.place(),
   }
 }
 
@@ -104,9 +101,7 @@ spec fn Scrubber.is_saved_as(self, saved: Checkpoint) -> Bool {
     and saved.is_paused == @is_paused
     and saved.report == @report
     and saved.route.describes(@route)
-    and saved.offset == @offset - Int(@checker.check is not none)
-    and saved.rewound_from == @rewound_from
-    and saved.is_segment_damaged == @is_segment_damaged
+    and saved.place() == @place
 }
 
 internal spec fn Options.has_layout_of(self, other: Options) -> Bool {
@@ -118,9 +113,7 @@ internal spec fn Scrubber.goes_on_from(self, original: Scrubber) -> Bool {
   @report == original.report
     and @is_paused == original.is_paused
     and @route.is_same_as(original.route)
-    and @offset == original.offset - Int(original.checker.check is not none)
-    and @rewound_from == original.rewound_from
-    and @is_segment_damaged == original.is_segment_damaged
+    and @place == original.place
     and every block: Size {
       if @checker.was_just_overtaken(block) { original.checker.was_just_overtaken(block) }
     }

@@ -9,6 +9,7 @@ import crc
 import ./checker { Checker }
 import ./checkpoint as checkpoints { Checkpoint }
 import ./mirror { Mirror, Positive, Shape }
+import ./place { Place }
 import ./report as reports
 import ./route { Route }
 
@@ -61,14 +62,8 @@ pub type Scrubber {
   pub readonly is_paused: Bool = false,
   pub readonly report: Report,
   route: Route,
+  place: Place = Place {},  // In the route's current segment.
   internal readonly checker: Checker,
-
-  // How many blocks of the route's current segment have been started on, or found to be free.
-  offset: Size = 0,
-
-  // What `offset` was when it last went back for a second check, so that no block gets a third.
-  rewound_from: Size = 0,
-  is_segment_damaged: Bool = false,
 
   // How many more short ticks will wait. A checkpoint leaves this out, so a restore starts it
   // again.
@@ -77,13 +72,11 @@ pub type Scrubber {
   claim @checker.disks == @shape.disks
   claim @route.segments == @shape.blocks.ceil_div(@options.segment_blocks)
   claim @route.region_segments == @options.region_segments
-  claim if @route.is_finished() or @route.current() is none { @offset == 0 }
+  claim if @route.is_finished() or @route.current() is none { @place.offset == 0 }
   claim if @route.current() is some(segment) {
-    segment * @options.segment_blocks + @offset <= @shape.blocks
+    segment * @options.segment_blocks + @place.offset <= @shape.blocks
   }
-  claim if @checker.check is some(check) {
-    @offset > 0 and check.stamp.block == @unchecked().start - 1
-  }
+  claim if @checker.check is some(check) { @is_on(check.stamp.block) }
 
   // This isn't a plain claim, since the proof in sharing.stet would have to show it at every call
   // that it reads through, and would run out of steps.

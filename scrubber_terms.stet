@@ -5,10 +5,9 @@ part of scrubber
 // Whether the latest pass has no more to do about one copy of a block.
 spec fn Scrubber.is_behind(self, disk: Size, block: Size) -> Bool {
   segment = block / @options.segment_blocks
-  is_pending =
-    @checker.check is some(check) and check.stamp.block == block and disk >= check.next_disk
-  @route.has_covered(segment)
-    or (@route.current() == segment and block < @unchecked().start and not is_pending)
+  is_read =
+    block < @unchecked().start or (block == @unchecked().start and disk < @checker.copies_read())
+  @route.has_covered(segment) or (@route.current() == segment and is_read)
 }
 
 // The same, for a pass that's under way. Between passes, the scrubber isn't past anything.
@@ -44,20 +43,17 @@ spec fn is_called_free(block: Size) -> Bool {
   }
 }
 
-// Whether the scrubber has gone back by one block at most, and only to the one whose check was just
-// overtaken. A new scrubber is in place, and stays so.
+// Whether this is the current block of a pass that's under way.
+spec fn Scrubber.is_on(self, block: Size) -> Bool {
+  not @route.is_finished() and @unchecked().start == block and block < @unchecked().end
+}
+
+// Whether the place is within its segment, and is only on a second check if the last check to end
+// was of that block, and was overtaken. A new scrubber is in place, and stays so.
 internal spec fn Scrubber.is_in_place(self) -> Bool {
-  @offset <= @options.segment_blocks
-    and (@rewound_from == 0 or not @route.is_finished())
-    and if @checker.check is some(check) {
-      @offset > @rewound_from
-        or (@offset == @rewound_from and @checker.was_just_overtaken(check.stamp.block))
-    } else {
-      @offset >= @rewound_from
-        or (@offset + 1 == @rewound_from
-          and not @unchecked().is_empty()
-          and @checker.was_just_overtaken(@unchecked().start))
-    }
+  block = @unchecked().start
+  @place.fits_in(@options.segment_blocks)
+    and if @place.is_second_check() { @is_on(block) and @checker.was_just_overtaken(block) }
 }
 
 // Whether no doubt has been dropped, either an earlier one or one that a read has raised since.
@@ -68,15 +64,12 @@ spec fn Scrubber.has_followed_up_since(self, earlier: Scrubber, findings: [Findi
 // Whether a copy is in a check that it hasn't passed, or in the block that's to be checked next, as
 // one is after an overtaken check or a restart.
 spec fn Scrubber.doubts(self, disk: Size, block: Size) -> Bool {
-  is_next = @checker.check is none
-    and not @route.is_finished()
-    and not @unchecked().is_empty()
-    and @unchecked().start == block
+  is_next = @checker.check is none and @is_on(block)
   disk < @shape.disks and (@checker.doubts(disk, block) or is_next)
 }
 
 internal spec fn Scrubber.doubts_nothing(self) -> Bool {
-  @checker.check is none and @offset >= @rewound_from and @route.is_finished()
+  @checker.check is none and not @place.is_second_check() and @route.is_finished()
 }
 
 internal spec fn is_named_or_cleared(disk: Size, block: Size, findings: [Finding]) -> Bool {
@@ -104,21 +97,32 @@ spec fn count_unverified(findings: [Finding]) -> Int {
 }
 
 // What the pass has left to do, from coarse to fine. A part may only grow if one before it shrinks.
-internal spec fn Scrubber.work_left(self) -> (Int, Int, Int, Int, Int, Int, Int) {
-  copies = if @checker.check is some(check) { @shape.disks - check.next_disk } else { 0 }
-  rewinds = max(@shape.blocks - @rewound_from, 0)
-  blocks = max(@shape.blocks - @offset, 0)
-  (
-    Int(@route.is_finished()),
-    @route.steps_left(),
-    @route.search_left(),
-    rewinds,
-    blocks,
-    copies,
-    @waits_left,
-  )
+internal spec data Work {
+  start: Int,  // 1 if the pass has yet to start.
+  patrol_steps: Int,
+  search_segments: Int,
+  blocks: Int,  // No fewer than the current segment has left.
+  checks: Int,  // The most that the current block may still get.
+  calls: Int,   // The current check's reads, and the call that starts it.
+  waits: Int,
+}
+
+internal spec fn Scrubber.work_left(self) -> Work {
+  Work {
+    start: Int(@route.is_finished()),
+    patrol_steps: @route.steps_left(),
+    search_segments: @route.search_left(),
+    blocks: max(@shape.blocks - @place.offset, 0),
+    checks: if @place.is_second_check() { 1 } else { 2 },
+    calls: Int(@checker.check is none) + @shape.disks - @checker.copies_read(),
+    waits: @waits_left,
+  }
+}
+
+spec fn Work.in_order(self) -> (Int, Int, Int, Int, Int, Int, Int) {
+  (@start, @patrol_steps, @search_segments, @blocks, @checks, @calls, @waits)
 }
 
 spec fn Scrubber.is_further_than(self, earlier: Scrubber) -> Bool {
-  @work_left() < earlier.work_left()
+  @work_left().in_order() < earlier.work_left().in_order()
 }

@@ -35,9 +35,7 @@ fn Scrubber.step(edit self, edit findings: List<Finding>) -> Bool {
   claim @checker.check is none or @checker.copies_read() == (old @checker).copies_read() + 1
 
   // The type claims this too, but the proof in sharing.stet would run out of steps in showing it.
-  claim if @checker.check is some(check) {
-    @offset > 0 and check.stamp.block == @unchecked().start - 1
-  }
+  claim if @checker.check is some(check) { @is_on(check.stamp.block) }
 
   if @checker.check is none { @find_block() }
   has_block = @checker.check is not none
@@ -51,11 +49,11 @@ data Span { start: Size, end: Size }
 
 fn Span.is_empty(self) -> Bool { @start >= @end }
 
-// Returns the blocks of the current segment that haven't been started on.
+// Returns the blocks of the current segment that are left, from the current block on.
 fn Scrubber.unchecked(self) -> Span {
   segment = @route.current() else return Span { start: 0, end: 0 }
   first = segment * @options.segment_blocks
-  Span { start: first + @offset, end: min(first + @options.segment_blocks, @shape.blocks) }
+  Span { start: first + @place.offset, end: min(first + @options.segment_blocks, @shape.blocks) }
 }
 
 // Starts the checker on the segment's next allocated block, or else passes over the rest of it.
@@ -76,9 +74,9 @@ fn Scrubber.find_block(edit self) {
   if span.is_empty() { return }
   if Mirror.first_allocated(span.start, span.end) is some(stamp) {
     @checker.start(stamp)
-    @offset += stamp.block + 1 - span.start
+    @place.offset += stamp.block - span.start
   } else {
-    @offset += span.end - span.start
+    @place.offset += span.end - span.start
   }
 }
 
@@ -87,8 +85,8 @@ fn Scrubber.read_next(edit self, edit findings: List<Finding>) {
   claim @is_further_than(old self)
 
   // Only real damage marks the segment for a search, and nothing here clears the mark.
-  claim @is_segment_damaged
-    == (old @is_segment_damaged
+  claim @place.has_damage
+    == (old @place.has_damage
       or Checker.read_next returned some(:damaged)
       or Checker.read_next returned some(:overtaken_in_mending))
 
@@ -110,17 +108,11 @@ fn Scrubber.read_next(edit self, edit findings: List<Finding>) {
   outcome = @checker.read_next(edit findings)
   @report.count_read(outcome)
   verdict = outcome else return
-  if verdict.found_damage { @is_segment_damaged = true }
-  if not verdict.is_overtaken { return }
-
-  // A write doesn't heal a dead spot, or damage that came after it, so the block is checked again.
-  // That's only done once, or a busy block could hold up the pass for good.
-  if @offset > @rewound_from {
-    @rewound_from = @offset
-    @offset -= 1
-  } else {
-    findings.push(:unverified(@unchecked().start - 1))
+  if verdict.is_overtaken and @place.is_second_check() {
+    findings.push(:unverified(@unchecked().start))
   }
+
+  @place.end_check(verdict)
 }
 
 fn Scrubber.finish_segment(edit self) {
@@ -131,11 +123,9 @@ fn Scrubber.finish_segment(edit self) {
 
   // A search goes back over segments that were covered before, and those only count once.
   if @route.current() is some(segment) and not @route.has_covered(segment) {
-    @report.covered_blocks += @offset
+    @report.covered_blocks += @place.offset
   }
 
-  @route.advance(@is_segment_damaged)
-  @offset = 0
-  @rewound_from = 0
-  @is_segment_damaged = false
+  @route.advance(@place.has_damage)
+  @place = Place {}
 }
