@@ -8,7 +8,7 @@ pub module
 import crc
 import ./checker { Checker }
 import ./checkpoint as checkpoints { Checkpoint }
-import ./mirror { Mirror, Positive, Shape }
+import ./mirror { Mirror, Positive, Shape, Stamp }
 import ./place { Place }
 import ./report as reports
 import ./route { Route }
@@ -120,112 +120,65 @@ pub fn Scrubber.resume(edit self) {
 // Scrubs with what's left of the read budget after `foreground`, which is the number of reads and
 // writes that other users of the mirror need in this tick.
 pub fn Scrubber.tick(edit self, foreground: Size = 0) -> Tick uses mirror.Mirror {
-  // The budget is never exceeded, and foreground traffic comes out of it first.
-  claim Mirror.read.calls.size <= max(old @options.read_budget - foreground, 0)
-  claim result.reads == Mirror.read.calls.size
-  claim if old @is_paused or foreground >= old @options.read_budget {
-    Mirror.read never called and Mirror.mend never called and Mirror.first_allocated never called
-  }
-
-  // With whole checks, the first 16 short ticks wait, and do nothing else. Only a tick that has
-  // room for a check starts that count again.
-  spec may_read = not old @is_paused and foreground < old @options.read_budget
-  spec fits_a_check = old @options.read_budget - foreground >= old @shape.disks
+  spec spare = old @options.read_budget - foreground
+  spec may_read = not old @is_paused and spare > 0
+  spec fits_a_check = may_read and spare >= old @shape.disks
   spec waits = old @options.whole_checks and may_read and not fits_a_check and old @waits_left > 0
-  claim @waits_left == if may_read and fits_a_check { 16 } else { old @waits_left - Int(waits) }
-  claim if waits {
-    Mirror.read never called and Mirror.mend never called and Mirror.first_allocated never called
-  }
+  spec works = may_read and not waits
 
-  claim if waits {
-    identical(self, Scrubber { ..old self, waits_left: @waits_left }) and result == Tick {}
-  }
-
-  // Only bytes that pass the block's checksum are written, and only under the stamp that the mirror
-  // has just given, so that it can refuse them if there has been a write since.
-  claim before Mirror.mend(_, stamp, bytes) {
-    crc.crc32c(0, bytes) == stamp.checksum
-      and last Mirror.first_allocated returned some(latest)
-      and latest == stamp
-  }
-
-  // Every read is tested against the stamp that the mirror gave for it. A copy is only overwritten
-  // if it failed that test, and only under that same stamp.
-  claim never uses Mirror.read except [checker.read_copy]
-  claim before checker.read_copy(_, stamp, _) { (old @checker).was_given(stamp) }
-  claim if @checker.check is some(check) { (old @checker).was_given(check.stamp) }
-  claim before Mirror.mend(disk, stamp, _) { (old @checker).has_met_damage(disk, stamp) }
-
-  // Only a check writes, so what proved.stet says of a check's mends is true of them all.
-  claim never uses Mirror.mend except [Checker.read_next]
-
-  // A pass only gets past a copy by reading it, or by being told that its block is free, and it's
-  // only complete once it's past them all.
-  claim every block in 0..@shape.blocks {
-    every disk in 0..@shape.disks {
-      if @is_past(disk, block) or result.completed_pass {
-        (old self).is_past(disk, block) or is_accounted_for(disk, block)
-      }
-    }
-  }
-
-  claim if result.completed_pass { @is_between_passes() }
-
-  // Each bad copy that's read is mended or reported when its block's check ends, unless the mirror
-  // says that the block has been written or freed. And each finding is true.
-  claim @checker.has_dropped_nothing_since(old @checker, result.findings)
-  claim @checker.has_noted_only_damage_since(old @checker)
-  claim every finding in result.findings { (old @checker).has_evidence_for(finding) }
-
-  // A copy that fails stays in doubt until a finding names its block, it passes a later check or
-  // the mirror says that its block is free. Nothing is in doubt once a pass is complete.
-  claim if (old self).is_in_place() { @has_followed_up_since(old self, result.findings) }
-  claim if (old self).is_in_place() and result.completed_pass { @doubts_nothing() }
-
-  // A block is only called unverified if two checks of it in a row were overtaken.
-  claim if (old self).is_in_place() {
-    every finding in result.findings { @checker.has_tried_twice(old @checker, finding) }
-  }
-
-  // The report counts just the blocks that were named as unverified.
-  spec named = count_unverified(result.findings)
-  spec starts_pass = (old @route).is_finished() and may_read and not waits
-  claim @report.all_passes.unverified == old @report.all_passes.unverified + named
-  claim @report.latest_pass.unverified
-    == named + if starts_pass { 0 } else { old @report.latest_pass.unverified }
-
-  // Unless it waits, it only stops short of its budget at the end of a pass, when it has used up
-  // its skips, or when it has made some reads and has too few left for a whole check that the
-  // caller asked for.
-  spec unused = old @options.read_budget - foreground - result.reads
+  // The budget is never exceeded, and foreground traffic comes out of it first.
+  claim Mirror.read.calls.size <= max(spare, 0)
+  claim result.reads == Mirror.read.calls.size
   claim Scrubber.step.calls.size <= result.reads + old @options.skip_budget
-  claim if not old @is_paused and not waits and unused > 0 {
-    result.completed_pass
-      or Scrubber.step.calls.size == result.reads + old @options.skip_budget
-      or (@options.whole_checks
-        and result.reads > 0
-        and unused < @shape.disks
-        and @checker.check is none)
+  claim if works and result.reads < spare { @may_stop_early(result, spare) }
+
+  // A tick that works gets nearer to the end of the pass, and one that waits uses up one of 16
+  // waits. Only a tick that fits a check starts that count again. Nothing else happens.
+  claim terminates
+  claim @is_paused == old @is_paused
+  claim if may_read { result.completed_pass or @is_further_than(old self) }
+  claim @waits_left == if fits_a_check { 16 } else { old @waits_left - Int(waits) }
+  claim if not works { is_mirror_untouched() and result == Tick {} }
+  claim if not works {
+    identical(self, Scrubber { ..old self, waits_left: @waits_left })
   }
 
   // With whole checks, a tick only leaves a check half done if it had too few reads for one, and
   // gave them all to that check.
-  claim if @options.whole_checks and may_read and not waits and @checker.check is not none {
-    unused == 0 and @checker.copies_read() == (old @checker).copies_read() + result.reads
+  claim if @options.whole_checks and works and @checker.check is not none {
+    not fits_a_check
+      and result.reads == spare
+      and @checker.copies_read() == (old @checker).copies_read() + spare
   }
 
-  // So after a tick that has room for a check, there's none for a write to spoil.
-  claim if @options.whole_checks and may_read and fits_a_check { @checker.check is none }
+  // A pass skips no copy, and is only complete once it's past them all.
+  claim @has_accounted_for_progress(old self, result)
+  claim if result.completed_pass { @is_between_passes() }
 
-  // A tick that may read gets nearer to the end of the pass, if only by using up a wait, and any
-  // other changes nothing.
-  claim terminates
-  claim @is_paused == old @is_paused
-  claim if old @is_paused or foreground >= old @options.read_budget {
-    identical(self, old self) and result == Tick {}
-  } else {
-    result.completed_pass or @is_further_than(old self)
+  // Every read is tested against the stamp that the mirror gave for it.
+  claim never uses Mirror.read except [checker.read_copy]
+  claim before checker.read_copy(_, stamp, _) { (old @checker).was_given(stamp) }
+  claim if @checker.check is some(check) { (old @checker).was_given(check.stamp) }
+
+  // Only a check writes, so what proved.stet says of a check's mends is true of them all. It only
+  // overwrites a copy that failed that test, under that same stamp, with bytes that pass.
+  claim never uses Mirror.mend except [Checker.read_next]
+  claim before Mirror.mend(disk, stamp, _) { (old @checker).has_met_damage(disk, stamp) }
+  claim before Mirror.mend(_, stamp, bytes) { is_safe_to_write(stamp, bytes) }
+
+  // The two promises about a bad copy, in checker_terms.stet, are kept.
+  claim @checker.has_dropped_nothing_since(old @checker, result.findings)
+  claim @checker.has_noted_only_damage_since(old @checker)
+  claim if (old self).is_in_place() { @has_followed_up_since(old self, result.findings) }
+  claim if (old self).is_in_place() and result.completed_pass { @doubts_nothing() }
+
+  // Each finding is true, and the report counts just the blocks that were named as unverified.
+  claim every finding in result.findings { (old @checker).has_evidence_for(finding) }
+  claim if (old self).is_in_place() {
+    every finding in result.findings { @checker.has_tried_twice(old @checker, finding) }
   }
+
+  claim @has_counted_unverified(old self, result, starts_pass: works and (old @route).is_finished())
 
   var tick = Tick {}, skips = 0
   allowance = @options.read_budget - foreground

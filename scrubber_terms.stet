@@ -2,6 +2,34 @@
 
 part of scrubber
 
+// The budget and the mirror.
+
+// Whether a tick has a reason to leave some of its spare reads unused. It has completed a pass, has
+// used up its skips, or has made some reads and has too few left for a whole check that the caller
+// asked for.
+spec fn Scrubber.may_stop_early(self, tick: Tick, spare: Int) -> Bool {
+  tick.completed_pass
+    or Scrubber.step.calls.size == tick.reads + @options.skip_budget
+    or (@options.whole_checks
+      and tick.reads > 0
+      and spare - tick.reads < @shape.disks
+      and @checker.check is none)
+}
+
+spec fn is_mirror_untouched() -> Bool {
+  Mirror.read never called and Mirror.mend never called and Mirror.first_allocated never called
+}
+
+// Whether the bytes pass the stamp's checksum, and it's the stamp that the mirror has just given,
+// so that the mirror can refuse them if there has been a write since.
+spec fn is_safe_to_write(stamp: Stamp, bytes: [u8]) -> Bool {
+  crc.crc32c(0, bytes) == stamp.checksum
+    and last Mirror.first_allocated returned some(latest)
+    and latest == stamp
+}
+
+// Coverage.
+
 // Whether the latest pass has no more to do about one copy of a block.
 spec fn Scrubber.is_behind(self, disk: Size, block: Size) -> Bool {
   segment = block / @options.segment_blocks
@@ -19,6 +47,18 @@ spec fn Scrubber.has_skipped_nothing_since(self, earlier: Scrubber) -> Bool {
   every block in 0..@shape.blocks {
     every disk in 0..@shape.disks {
       if @is_behind(disk, block) {
+        earlier.is_past(disk, block) or is_accounted_for(disk, block)
+      }
+    }
+  }
+}
+
+// Whether a tick only got past a copy by reading it, or by being told that its block is free. One
+// that completes a pass has got past them all.
+spec fn Scrubber.has_accounted_for_progress(self, earlier: Scrubber, tick: Tick) -> Bool {
+  every block in 0..@shape.blocks {
+    every disk in 0..@shape.disks {
+      if @is_past(disk, block) or tick.completed_pass {
         earlier.is_past(disk, block) or is_accounted_for(disk, block)
       }
     }
@@ -43,6 +83,8 @@ spec fn is_called_free(block: Size) -> Bool {
   }
 }
 
+// The place.
+
 // Whether this is the current block of a pass that's under way.
 spec fn Scrubber.is_on(self, block: Size) -> Bool {
   not @route.is_finished() and @unchecked().start == block and block < @unchecked().end
@@ -55,6 +97,8 @@ internal spec fn Scrubber.is_in_place(self) -> Bool {
   @place.fits_in(@options.segment_blocks)
     and if @place.is_second_check() { @is_on(block) and @checker.was_just_overtaken(block) }
 }
+
+// The second promise about a bad copy, in checker_terms.stet, from one check to the next.
 
 // Whether no doubt has been dropped, either an earlier one or one that a read has raised since.
 spec fn Scrubber.has_followed_up_since(self, earlier: Scrubber, findings: [Finding]) -> Bool {
@@ -92,9 +136,27 @@ internal spec fn Scrubber.doubts_what_failed(self, findings: [Finding]) -> Bool 
   }
 }
 
+// The report.
+
+// Whether both counts of unverified blocks have gone up by the number of those findings. A new pass
+// starts its own count from 0.
+spec fn Scrubber.has_counted_unverified(
+  self,
+  earlier: Scrubber,
+  tick: Tick,
+  starts_pass: Bool,
+) -> Bool {
+  named = count_unverified(tick.findings)
+  pass_had = if starts_pass { 0 } else { earlier.report.latest_pass.unverified }
+  @report.all_passes.unverified == earlier.report.all_passes.unverified + named
+    and @report.latest_pass.unverified == pass_had + named
+}
+
 spec fn count_unverified(findings: [Finding]) -> Int {
   findings.count(finding => finding is :unverified(_))
 }
+
+// Why a pass ends.
 
 // What the pass has left to do, from coarse to fine. A part may only grow if one before it shrinks.
 internal spec data Work {
