@@ -2,7 +2,7 @@
 import crc
 import ./checker { Checker, Finding, Verdict }
 import ./mirror { Mirror, Stamp }
-import ./scrubber { Options, Scrubber }
+import ./scrubber { Options, Scrubber, Tick }
 
 // Makes one whole check. A scrubber makes the same calls, however it spreads them over ticks.
 pub fn check_block(edit reader: Checker, stamp: Stamp) -> (Verdict, List<Finding>) {
@@ -42,46 +42,56 @@ pub fn check_block(edit reader: Checker, stamp: Stamp) -> (Verdict, List<Finding
 
 pub type Call = tick(Size) | pause | resume
 
-// A completed pass has read every copy of every block that the mirror didn't call free, whatever
-// ticks and pauses it took. The scrubber is then ready for the same to be said of the next pass.
-pub fn run_pass(edit patrol: Scrubber, calls: [Call]) -> Bool {
-  proved require patrol.is_between_passes()
-  claim if result {
+// A pause or a resume gives an empty tick.
+fn make_call(edit patrol: Scrubber, call: Call) -> Tick {
+  match call {
+    :tick(foreground) => return patrol.tick(foreground)
+    :pause => patrol.pause()
+    :resume => patrol.resume()
+  }
+
+  Tick {}
+}
+
+pub type Event =
+  | call(Call)
+  | restart(Options)  // The program goes on from a checkpoint that it has just taken.
+  | save              // A checkpoint is stored.
+  | crash(Options)    // The program goes on from the stored one, and the work since then is lost.
+
+// Returns a pass's findings, or none if these events don't complete it.
+pub fn run_pass(edit patrol: Scrubber, mirror_number: Int, events: [Event]) -> List<Finding>? {
+  proved require patrol.is_between_passes() and patrol.is_in_place()
+  spec has_no_crash = every event in events { event is not :crash(_) }
+  spec has_no_restore = every event in events { event is :call(_) | :save }
+
+  // Only a refused checkpoint makes this fail. After a completed pass, the scrubber is ready for
+  // the same to be said of the next.
+  claim if has_no_restore { succeeds }
+  claim patrol.shape == old patrol.shape
+  claim if succeeds and result is not none { patrol.is_between_passes() and patrol.is_in_place() }
+
+  // A completed pass has read every copy of every block that the mirror didn't call free.
+  claim if succeeds and result is not none {
     every block in 0..patrol.shape.blocks {
       every disk in 0..patrol.shape.disks { scrubber.is_accounted_for(disk, block) }
     }
   }
 
-  claim patrol.shape == old patrol.shape
-  claim if result { patrol.is_between_passes() }
-
-  for call in calls {
-    invariant every block in 0..patrol.shape.blocks {
-      every disk in 0..patrol.shape.disks {
-        if patrol.is_past(disk, block) { scrubber.is_accounted_for(disk, block) }
-      }
-    }
-
-    match call {
-      :tick(foreground) => if patrol.tick(foreground).completed_pass { return true }
-      :pause => patrol.pause()
-      :resume => patrol.resume()
-    }
+  // However a check is split between ticks, its reads are tested against the mirror's own stamp. A
+  // copy is only overwritten if it failed under that stamp, and with bytes that pass its checksum.
+  claim before checker.read_copy(_, stamp, _) { (old patrol.checker).was_given(stamp) }
+  claim before Mirror.mend(disk, stamp, bytes) {
+    checker.read_copy(disk, stamp, _) returned :bad and crc.crc32c(0, bytes) == stamp.checksum
   }
 
-  false
-}
+  // Nothing false is reported.
+  claim if succeeds and result is some(findings) {
+    every finding in findings { (old patrol.checker).has_evidence_for(finding) }
+  }
 
-// Returns a pass's findings, or none if these calls don't complete it.
-pub fn collect_findings(edit patrol: Scrubber, calls: [Call]) -> List<Finding>? {
-  proved require patrol.is_between_passes()
-
-  // However a check is split between ticks, its reads are tested against the mirror's own stamp.
-  claim before checker.read_copy(_, stamp, _) { (old patrol.checker).was_given(stamp) }
-  claim before Mirror.mend(disk, stamp, _) { checker.read_copy(disk, stamp, _) returned :bad }
-
-  // By the end, each copy that failed has been answered for, and nothing false has been reported.
-  claim if result is some(findings) {
+  // Each copy that failed is reported, unless its stamp is outdated. A restore forgets that stamp.
+  claim if has_no_restore and succeeds and result is some(findings) {
     every stamp: Stamp {
       every disk: Size {
         checker.read_copy(disk, stamp, _) never returned :bad
@@ -90,41 +100,51 @@ pub fn collect_findings(edit patrol: Scrubber, calls: [Call]) -> List<Finding>? 
     }
   }
 
-  claim if result is some(findings) {
-    every finding in findings { (old patrol.checker).has_evidence_for(finding) }
-  }
-
-  // If a copy failed, a finding names its block, unless after that read the copy passed a check or
-  // the mirror said that the block was free.
-  claim if (old patrol).is_in_place() and result is some(findings) {
+  // If a copy failed, even in a check that a restart cut short, a finding names its block, unless
+  // after that read the copy passed a check or the mirror said that the block was free.
+  claim if has_no_crash and succeeds and result is some(findings) {
     after checker.read_copy(disk, stamp, _) returned :bad {
       scrubber.is_named_or_cleared(disk, stamp.block, findings)
     }
   }
 
-  var findings = List<Finding>()
-  for call in calls {
-    invariant patrol.checker.has_dropped_nothing_since(old patrol.checker, findings)
-    invariant if (old patrol).is_in_place() {
-      patrol.is_in_place() and patrol.doubts_what_failed(findings)
-    }
-
+  // A checkpoint depends on nothing but the scrubber, so a copy of that stands for the stored
+  // bytes.
+  var saved = copy patrol, findings = List<Finding>()
+  for event in events {
+    invariant patrol.shape == old patrol.shape and saved.shape == old patrol.shape
+    invariant patrol.is_in_place() and saved.is_in_place()
+    invariant has_skipped_nothing(patrol) and has_skipped_nothing(saved)
+    invariant if patrol.checker.check is some(check) { (old patrol.checker).was_given(check.stamp) }
     invariant patrol.checker.has_noted_only_damage_since(old patrol.checker)
     invariant every finding in findings { (old patrol.checker).has_evidence_for(finding) }
-    invariant if patrol.checker.check is some(check) { (old patrol.checker).was_given(check.stamp) }
+    invariant if has_no_restore {
+      patrol.checker.has_dropped_nothing_since(old patrol.checker, findings)
+    }
 
-    match call {
-      :tick(foreground) => {
-        tick = patrol.tick(foreground)
+    invariant if has_no_crash { patrol.doubts_what_failed(findings) }
+
+    match event {
+      :call(call) => {
+        tick = make_call(edit patrol, call)
         findings.extend(tick.findings)
         if tick.completed_pass { return findings }
       }
-      :pause => patrol.pause()
-      :resume => patrol.resume()
+      :restart(options) => patrol = restarted(patrol, mirror_number, options)
+      :save => saved = patrol
+      :crash(options) => patrol = restarted(saved, mirror_number, options)
     }
   }
 
   none
+}
+
+spec fn has_skipped_nothing(patrol: Scrubber) -> Bool {
+  every block in 0..patrol.shape.blocks {
+    every disk in 0..patrol.shape.disks {
+      if patrol.is_past(disk, block) { scrubber.is_accounted_for(disk, block) }
+    }
+  }
 }
 
 // Every pass ends, whatever the mirror answers, if foreground traffic leaves it a read in each
@@ -162,11 +182,7 @@ pub fn tick_with_room(edit patrol: Scrubber, foreground: Size, calls: [Call]) {
   for at, call in calls {
     invariant patrol.waits_left >= 16 - count_short(calls[..at], old patrol)
 
-    match call {
-      :tick(traffic) => _ = patrol.tick(traffic)
-      :pause => patrol.pause()
-      :resume => patrol.resume()
-    }
+    _ = make_call(edit patrol, call)
   }
 }
 
@@ -208,99 +224,4 @@ pub fn restarted(patrol: Scrubber, mirror_number: Int, options: Options) -> Scru
   claim if succeeds { result.keeps_doubts_of(patrol, []) }
 
   Scrubber.restore(patrol.checkpoint(mirror_number), mirror_number, patrol.shape, options)
-}
-
-pub type Event =
-  | call(Call)
-  | save              // A checkpoint is taken.
-  | restore(Options)  // The program goes on from the latest one, and the work since then is lost.
-
-// A completed pass has read every copy of every block that the mirror didn't call free, however
-// many restarts and crashes it took.
-pub fn run_pass_with_crashes(edit patrol: Scrubber, mirror_number: Int, events: [Event]) -> Bool {
-  proved require patrol.is_between_passes() and patrol.is_in_place()
-  claim if succeeds and result {
-    every block in 0..patrol.shape.blocks {
-      every disk in 0..patrol.shape.disks { scrubber.is_accounted_for(disk, block) }
-    }
-  }
-
-  claim patrol.shape == old patrol.shape
-  claim if succeeds and result { patrol.is_between_passes() and patrol.is_in_place() }
-
-  // A checkpoint depends on nothing but the scrubber, so a copy of that stands for the stored
-  // bytes.
-  var saved = copy patrol
-  for event in events {
-    invariant patrol.shape == old patrol.shape and saved.shape == old patrol.shape
-    invariant patrol.is_in_place() and saved.is_in_place()
-    invariant has_skipped_nothing(patrol) and has_skipped_nothing(saved)
-
-    match event {
-      :call(:tick(foreground)) => if patrol.tick(foreground).completed_pass { return true }
-      :call(:pause) => patrol.pause()
-      :call(:resume) => patrol.resume()
-      :save => saved = patrol
-      :restore(options) => patrol = restarted(saved, mirror_number, options)
-    }
-  }
-
-  false
-}
-
-spec fn has_skipped_nothing(patrol: Scrubber) -> Bool {
-  every block in 0..patrol.shape.blocks {
-    every disk in 0..patrol.shape.disks {
-      if patrol.is_past(disk, block) { scrubber.is_accounted_for(disk, block) }
-    }
-  }
-}
-
-// Returns a pass's findings, or none if these calls don't complete it. Each call may have a restart
-// before it, with these options.
-pub fn collect_findings_with_restarts(
-  edit patrol: Scrubber,
-  mirror_number: Int,
-  calls: [(Options?, Call)],
-) -> List<Finding>? {
-  proved require patrol.is_between_passes() and patrol.is_in_place()
-
-  // A copy is only overwritten if it failed under that stamp, and with bytes that pass its
-  // checksum.
-  claim before Mirror.mend(disk, stamp, bytes) {
-    checker.read_copy(disk, stamp, _) returned :bad and crc.crc32c(0, bytes) == stamp.checksum
-  }
-
-  claim if succeeds and result is some(findings) {
-    every finding in findings { (old patrol.checker).has_evidence_for(finding) }
-  }
-
-  // If a copy failed, even in a check that a restart cut short, a finding names its block, unless
-  // after that read the copy passed a check or the mirror said that the block was free.
-  claim if succeeds and result is some(findings) {
-    after checker.read_copy(disk, stamp, _) returned :bad {
-      scrubber.is_named_or_cleared(disk, stamp.block, findings)
-    }
-  }
-
-  var findings = List<Finding>()
-  for (restart, call) in calls {
-    invariant patrol.shape == old patrol.shape
-    invariant patrol.is_in_place() and patrol.doubts_what_failed(findings)
-    invariant patrol.checker.has_noted_only_damage_since(old patrol.checker)
-    invariant every finding in findings { (old patrol.checker).has_evidence_for(finding) }
-
-    if restart is some(options) { patrol = restarted(patrol, mirror_number, options) }
-    match call {
-      :tick(foreground) => {
-        tick = patrol.tick(foreground)
-        findings.extend(tick.findings)
-        if tick.completed_pass { return findings }
-      }
-      :pause => patrol.pause()
-      :resume => patrol.resume()
-    }
-  }
-
-  none
 }

@@ -11,8 +11,11 @@ test "the functions that are proved do complete passes" {
   var patrol = Scrubber(disks.shape, Options { read_budget: 2 })
   calls: List<Call> = [:tick(1), :pause, :tick(0), :resume, :tick(2), :tick(1), :tick(0)]
   with Mirror = edit disks {
-    expect run_pass(edit patrol, calls)
-    expect collect_findings(edit patrol, calls) == [:unmended(Spot { disk: 0, block: 1 })]
+    for _ in 0..2 {
+      expect run_pass(edit patrol, 7, calls.map(call => Event.call(call)))
+        == [:unmended(Spot { disk: 0, block: 1 })]
+    }
+
     finish_pass(edit patrol, 1)
   }
 
@@ -32,12 +35,12 @@ test "the functions that are proved do complete passes across restarts and crash
   options = Options { read_budget: 1 }
   var patrol = Scrubber(disks.shape, options)
   tick = Event.call(:tick(0))
+  finding = Finding.unmended(Spot { disk: 0, block: 1 })
   with Mirror = edit disks {
-    events: List<Event> = [tick, :save, tick, :restore(options), tick, tick, tick]
-    expect run_pass_with_crashes(edit patrol, 7, events)
-    calls: List<(Options?, Call)> = [(options, :tick(0)), (Options {}, :tick(0))]
-    expect collect_findings_with_restarts(edit patrol, 7, calls)
-      == [:unmended(Spot { disk: 0, block: 1 })]
+    crashing: List<Event> = [tick, :save, tick, :crash(options), tick, tick, tick]
+    expect run_pass(edit patrol, 7, crashing) == [finding, finding]
+    restarting: List<Event> = [:restart(options), tick, :restart(Options {}), tick]
+    expect run_pass(edit patrol, 7, restarting) == [finding]
   }
 
   expect patrol.report.completed_passes == 2 and patrol.report.all_passes.reads == 6

@@ -3,14 +3,14 @@
 import crc
 import ./checker { Checker, Verdict }
 import ./mirror { Mirror, Stamp }
-import ./proved { Call }
+import ./proved { Event }
 import ./scrubber { Scrubber }
 import ./simulator { Damage, SimulatedMirror }
 
 // Runs a pass on a simulated mirror that others write, free and damage between any two of the
 // scrubber's calls.
-pub fn scrub_shared(edit patrol: Scrubber, edit shared: SharedMirror, calls: [Call]) {
-  proved require patrol.is_between_passes()
+pub fn scrub_shared(edit patrol: Scrubber, edit shared: SharedMirror, events: [Event]) {
+  proved require patrol.is_between_passes() and patrol.is_in_place()
 
   // A copy is only overwritten if it was found to be bad, and with bytes that pass the checksum
   // that its block has at that moment. And nobody has written or freed the block since it got the
@@ -26,7 +26,7 @@ pub fn scrub_shared(edit patrol: Scrubber, edit shared: SharedMirror, calls: [Ca
     checker.read_copy(disk, stamp, _) returned :bad
   }
 
-  with Mirror = edit shared { _ = proved.collect_findings(edit patrol, calls) }
+  with Mirror = edit shared { _ = proved.run_pass(edit patrol, 0, events) }
 }
 
 // Makes one check on such a mirror.

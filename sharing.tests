@@ -1,4 +1,5 @@
 import ./mirror { Shape, checksum }
+import ./proved { Call }
 
 // These differ, but have the same checksum, so only the generation tells the two writes apart.
 const older = "old nhpkfpqatapy"
@@ -16,7 +17,8 @@ fn second_copy(actions: [Action], before_call: Size) -> Text? {
   var script = List.filled(5, List<Action>())
   script[4 - before_call] = copy actions
   var patrol = Scrubber(disks.shape), shared = SharedMirror { disks, script }
-  scrub_shared(edit patrol, edit shared, [:tick(255), :pause, :tick(0), :resume, :tick(0)])
+  calls: List<Call> = [:tick(255), :pause, :tick(0), :resume, :tick(0)]
+  scrub_shared(edit patrol, edit shared, calls.map(call => Event.call(call)))
   expect patrol.report.completed_passes == 1
   (try shared.disks.peek(1, 0)).utf8_lossy()
 }
