@@ -109,6 +109,7 @@ pub fn Checker.read_next(edit self, edit findings: List<Finding>) -> Verdict? {
   }
 
   claim every finding in findings { (old findings).has(finding) or finding is not :unverified(_) }
+  claim count_unverified(findings) == count_unverified(old findings)
   claim @has_dropped_nothing_since(old self, findings)
   claim @has_noted_only_damage_since(old self)
   claim every finding in findings {
@@ -174,6 +175,7 @@ fn Check.settle(self, good: [u8], edit findings: List<Finding>) -> Verdict {
   }
 
   claim every finding in findings { (old findings).has(finding) or finding is not :unverified(_) }
+  claim count_unverified(findings) == count_unverified(old findings)
   claim if @has_conflict and not result.is_overtaken {
     findings == old findings + [:conflict(@stamp.block)] and result is :damaged
   } else {

@@ -147,6 +147,10 @@ internal spec fn Checker.has_evidence_for(self, finding: Finding) -> Bool {
   }
 }
 
+internal spec fn count_unverified(findings: [Finding]) -> Int {
+  findings.count(finding => finding is :unverified(_))
+}
+
 // How checks have ended.
 
 spec fn ending(stamp: Stamp, verdict: Verdict) -> Size? {

@@ -61,7 +61,7 @@ pub type Event =
 
 // Returns a pass's findings, or none if these events don't complete it.
 pub fn run_pass(edit patrol: Scrubber, mirror_number: Int, events: [Event]) -> List<Finding>? {
-  proved require patrol.is_between_passes() and patrol.is_in_place()
+  proved require patrol.is_between_passes()
   spec has_no_crash = every event in events { event is not :crash(_) }
   spec has_no_restore = every event in events { event is :call(_) | :save }
 
@@ -69,7 +69,7 @@ pub fn run_pass(edit patrol: Scrubber, mirror_number: Int, events: [Event]) -> L
   // the same to be said of the next.
   claim if has_no_restore { succeeds }
   claim patrol.shape == old patrol.shape
-  claim if succeeds and result is not none { patrol.is_between_passes() and patrol.is_in_place() }
+  claim if succeeds and result is not none { patrol.is_between_passes() }
 
   // A completed pass has read every copy of every block that the mirror didn't call free.
   claim if succeeds and result is not none {
@@ -113,7 +113,6 @@ pub fn run_pass(edit patrol: Scrubber, mirror_number: Int, events: [Event]) -> L
   var saved = copy patrol, findings = List<Finding>()
   for event in events {
     invariant patrol.shape == old patrol.shape and saved.shape == old patrol.shape
-    invariant patrol.is_in_place() and saved.is_in_place()
     invariant has_skipped_nothing(patrol) and has_skipped_nothing(saved)
     invariant if patrol.checker.check is some(check) { (old patrol.checker).was_given(check.stamp) }
     invariant patrol.checker.has_noted_only_damage_since(old patrol.checker)
@@ -194,8 +193,6 @@ spec fn count_short(calls: [Call], patrol: Scrubber) -> Int {
 
 // Takes a checkpoint, and returns the scrubber that's restored from its bytes.
 pub fn restarted(patrol: Scrubber, mirror_number: Int, options: Options) -> Scrubber {
-  proved require patrol.is_in_place()
-
   // It isn't refused, unless the layout has changed or a count has reached 2^62.
   claim succeeds
     == (patrol.options.has_layout_of(options) and patrol.report.is_in_range(patrol.shape.blocks))
@@ -204,7 +201,6 @@ pub fn restarted(patrol: Scrubber, mirror_number: Int, options: Options) -> Scru
       and result.shape == patrol.shape
       and result.options == options
       and result.checker.check is none
-      and result.is_in_place()
   }
 
   // It has covered just the same blocks, and is past no copy that the original had yet to read.

@@ -42,7 +42,6 @@ pub fn Scrubber.restore(
       and result.options == options
       and result.checker.check is none
       and result.waits_left == 16
-      and result.is_in_place()
       and result.report.is_in_range(shape.blocks)
   }
 
@@ -55,7 +54,7 @@ pub fn Scrubber.restore(
           fails :another_mirror
         } else if not original.options.has_layout_of(options) {
           fails :another_layout
-        } else if original.is_in_place() and original.report.is_in_range(shape.blocks) {
+        } else if original.report.is_in_range(shape.blocks) {
           succeeds and result.goes_on_from(original)
         }
       }

@@ -72,17 +72,7 @@ pub type Scrubber {
   claim @checker.disks == @shape.disks
   claim @route.segments == @shape.blocks.ceil_div(@options.segment_blocks)
   claim @route.region_segments == @options.region_segments
-  claim if @route.is_finished() or @route.current() is none { @place.offset == 0 }
-  claim if @route.current() is some(segment) {
-    segment * @options.segment_blocks + @place.offset <= @shape.blocks
-  }
-  claim if @checker.check is some(check) { @is_on(check.stamp.block) }
-
-  // This isn't a plain claim, since the proof in sharing.stet would have to show it at every call
-  // that it reads through, and would run out of steps.
-  claim every pub method {
-    if (old self).is_in_place() { @is_in_place() }
-  }
+  claim @is_in_place()
 
   // The budget that a tick's claims speak of is always the one that the caller chose.
   claim every pub method { @options == old @options and @shape == old @shape }
@@ -91,7 +81,7 @@ pub type Scrubber {
 // Every tick has to be given the same mirror, which has this shape.
 pub fn Scrubber.new(shape: Shape, options: Options = Options {}) -> Scrubber {
   claim result.shape == shape and result.options == options
-  claim result.is_between_passes() and result.is_in_place() and not result.is_paused
+  claim result.is_between_passes() and not result.is_paused
   claim result.report.is_in_range(shape.blocks) and result.waits_left == 16
 
   segments = shape.blocks.ceil_div(options.segment_blocks)
@@ -169,15 +159,12 @@ pub fn Scrubber.tick(edit self, foreground: Size = 0) -> Tick uses mirror.Mirror
   // The two promises about a bad copy, in checker_terms.stet, are kept.
   claim @checker.has_dropped_nothing_since(old @checker, result.findings)
   claim @checker.has_noted_only_damage_since(old @checker)
-  claim if (old self).is_in_place() { @has_followed_up_since(old self, result.findings) }
-  claim if (old self).is_in_place() and result.completed_pass { @doubts_nothing() }
+  claim @has_followed_up_since(old self, result.findings)
+  claim if result.completed_pass { @doubts_nothing() }
 
   // Each finding is true, and the report counts just the blocks that were named as unverified.
   claim every finding in result.findings { (old @checker).has_evidence_for(finding) }
-  claim if (old self).is_in_place() {
-    every finding in result.findings { @checker.has_tried_twice(old @checker, finding) }
-  }
-
+  claim every finding in result.findings { @checker.has_tried_twice(old @checker, finding) }
   claim @has_counted_unverified(old self, result, starts_pass: works and (old @route).is_finished())
 
   var tick = Tick {}, skips = 0
@@ -214,11 +201,9 @@ pub fn Scrubber.tick(edit self, foreground: Size = 0) -> Tick uses mirror.Mirror
     }
 
     invariant every finding in tick.findings { (old @checker).has_evidence_for(finding) }
-    invariant if (old self).is_in_place() {
-      @has_followed_up_since(old self, tick.findings)
-        and @checker.keeps_endings_of(old @checker)
-        and every finding in tick.findings { @checker.has_tried_twice(old @checker, finding) }
-    }
+    invariant @has_followed_up_since(old self, tick.findings)
+      and @checker.keeps_endings_of(old @checker)
+      and every finding in tick.findings { @checker.has_tried_twice(old @checker, finding) }
 
     if @step(edit tick.findings) { tick.reads += 1 } else { skips += 1 }
   }

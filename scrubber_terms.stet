@@ -85,24 +85,33 @@ spec fn is_called_free(block: Size) -> Bool {
 
 // The place.
 
-// Whether this is the current block of a pass that's under way.
-spec fn Scrubber.is_on(self, block: Size) -> Bool {
-  not @route.is_finished() and @unchecked().start == block and block < @unchecked().end
+// How many blocks the route's current segment has, or 0 if there's none to check.
+spec fn Scrubber.segment_size(self) -> Int {
+  if not @route.is_finished() and @route.current() is some(segment) {
+    min(@options.segment_blocks, @shape.blocks - segment * @options.segment_blocks)
+  } else {
+    0
+  }
 }
 
-// Whether the place is within its segment, and is only on a second check if the last check to end
-// was of that block, and was overtaken. A new scrubber is in place, and stays so.
-internal spec fn Scrubber.is_in_place(self) -> Bool {
-  block = @unchecked().start
-  @place.fits_in(@options.segment_blocks)
-    and if @place.is_second_check() { @is_on(block) and @checker.was_just_overtaken(block) }
+// Whether this is the current block of a pass that's under way.
+spec fn Scrubber.is_on(self, block: Size) -> Bool {
+  @place.offset < @segment_size() and @unchecked().start == block
+}
+
+// Whether the place is within its segment, and any check is of the current block. That's only its
+// second if the last check to end was of that block too, and was overtaken.
+spec fn Scrubber.is_in_place(self) -> Bool {
+  @place.fits_in(@segment_size())
+    and (if @checker.check is some(check) { @is_on(check.stamp.block) })
+    and (if @place.is_second_check() { @checker.was_just_overtaken(@unchecked().start) })
 }
 
 // The second promise about a bad copy, in checker_terms.stet, from one check to the next.
 
 // Whether no doubt has been dropped, either an earlier one or one that a read has raised since.
 spec fn Scrubber.has_followed_up_since(self, earlier: Scrubber, findings: [Finding]) -> Bool {
-  @is_in_place() and @keeps_doubts_of(earlier, findings) and @doubts_what_failed(findings)
+  @keeps_doubts_of(earlier, findings) and @doubts_what_failed(findings)
 }
 
 // Whether a copy is in a check that it hasn't passed, or in the block that's to be checked next, as
@@ -146,14 +155,10 @@ spec fn Scrubber.has_counted_unverified(
   tick: Tick,
   starts_pass: Bool,
 ) -> Bool {
-  named = count_unverified(tick.findings)
+  named = checker.count_unverified(tick.findings)
   pass_had = if starts_pass { 0 } else { earlier.report.latest_pass.unverified }
   @report.all_passes.unverified == earlier.report.all_passes.unverified + named
     and @report.latest_pass.unverified == pass_had + named
-}
-
-spec fn count_unverified(findings: [Finding]) -> Int {
-  findings.count(finding => finding is :unverified(_))
 }
 
 // Why a pass ends.

@@ -10,7 +10,7 @@ import ./simulator { Damage, SimulatedMirror }
 // Runs a pass on a simulated mirror that others write, free and damage between any two of the
 // scrubber's calls.
 pub fn scrub_shared(edit patrol: Scrubber, edit shared: SharedMirror, events: [Event]) {
-  proved require patrol.is_between_passes() and patrol.is_in_place()
+  proved require patrol.is_between_passes()
 
   // A copy is only overwritten if it was found to be bad, and with bytes that pass the checksum
   // that its block has at that moment. And nobody has written or freed the block since it got the

@@ -21,11 +21,9 @@ fn Scrubber.step(edit self, edit findings: List<Finding>) -> Bool {
     (old findings).has(finding) or (old @checker).has_evidence_for(finding)
   }
 
-  claim if (old self).is_in_place() { @has_followed_up_since(old self, findings) }
-  claim if (old self).is_in_place() {
-    @checker.keeps_endings_of(old @checker) and every finding in findings {
-      (old findings).has(finding) or @checker.has_tried_twice(old @checker, finding)
-    }
+  claim @has_followed_up_since(old self, findings)
+  claim @checker.keeps_endings_of(old @checker) and every finding in findings {
+    (old findings).has(finding) or @checker.has_tried_twice(old @checker, finding)
   }
 
   claim (old findings).is_prefix_of(findings)
@@ -34,12 +32,10 @@ fn Scrubber.step(edit self, edit findings: List<Finding>) -> Bool {
   claim if not result { old @checker.check is none and @checker.check is none }
   claim @checker.check is none or @checker.copies_read() == (old @checker).copies_read() + 1
 
-  // The type claims this too, but the proof in sharing.stet would run out of steps in showing it.
-  claim if @checker.check is some(check) { @is_on(check.stamp.block) }
-
   if @checker.check is none { @find_block() }
   has_block = @checker.check is not none
   if has_block { @read_next(edit findings) }
+  prove @has_skipped_nothing_since(old self)
   if @checker.check is none and @unchecked().is_empty() { @finish_segment() }
   has_block
 }
@@ -66,9 +62,12 @@ fn Scrubber.find_block(edit self) {
     @is_further_than(old self)
   }
 
-  claim if (old self).is_in_place() { @is_in_place() and @keeps_doubts_of(old self, []) }
+  claim @keeps_doubts_of(old self, [])
   claim @checker.has_noted_nothing()
   claim if @checker.check is some(check) { (old @checker).was_given(check.stamp) }
+
+  // The type claims this too, but the proofs that read through `step` need it said here.
+  claim @is_in_place()
 
   span = @unchecked()
   if span.is_empty() { return }
@@ -94,16 +93,17 @@ fn Scrubber.read_next(edit self, edit findings: List<Finding>) {
   claim if old @checker.check is some(check) {
     spec is_given_up = (any Checker.read_next returned some(verdict) { verdict.is_overtaken })
       and @unchecked().start != check.stamp.block
-    count_unverified(findings) == count_unverified(old findings) + Int(is_given_up)
+    checker.count_unverified(findings) == checker.count_unverified(old findings) + Int(is_given_up)
       and if is_given_up { findings.last() == :unverified(check.stamp.block) }
   }
 
-  claim if (old self).is_in_place() { @has_followed_up_since(old self, findings) }
-  claim if (old self).is_in_place() {
-    @checker.keeps_endings_of(old @checker) and every finding in findings {
-      (old findings).has(finding) or @checker.has_tried_twice(old @checker, finding)
-    }
+  claim @has_followed_up_since(old self, findings)
+  claim @checker.keeps_endings_of(old @checker) and every finding in findings {
+    (old findings).has(finding) or @checker.has_tried_twice(old @checker, finding)
   }
+
+  // This is here for the same reason as in `find_block`.
+  claim @is_in_place()
 
   outcome = @checker.read_next(edit findings)
   @report.count_read(outcome)
@@ -119,7 +119,6 @@ fn Scrubber.finish_segment(edit self) {
   proved require @checker.check is none and @unchecked().is_empty()
   claim @has_skipped_nothing_since(old self)
   claim @route.is_finished() or @is_further_than(old self)
-  claim @is_in_place()
 
   // A search goes back over segments that were covered before, and those only count once.
   if @route.current() is some(segment) and not @route.has_covered(segment) {
