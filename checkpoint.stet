@@ -4,7 +4,7 @@ import bytes { Bytes }
 import ./mirror { Positive, Shape, checksum }
 import ./place { Place }
 import ./report { Report }
-import ./route { PowerOfTwo, Progress, Route }
+import ./route { PowerOfTwo, Progress }
 
 // Why a scrubber can't be restored. If several apply, it's the first.
 pub type Refusal =
@@ -59,28 +59,17 @@ pub fn Checkpoint.decode(saved: [u8]) -> Checkpoint? {
   bytes.try_decode<Checkpoint>(body)
 }
 
-pub fn Checkpoint.place(self) -> Place {
-  Place { offset: @offset, rechecked: Size.of(@rewound_from - 1), has_damage: @is_segment_damaged }
-}
-
-// Whether its place is within the route's current segment.
-pub fn Checkpoint.has_place_on(self, route: Route) -> Bool {
-  blocks = if not route.is_finished() and route.current() is some(segment) {
-    min(@segment_blocks, @shape.blocks - segment * @segment_blocks)
-  } else {
-    0
+// Returns its place, which is in the same segment as `other`. It may have been forged.
+pub fn Checkpoint.place(self, other: Place) -> Place {
+  Place {
+    ..other,
+    offset: @offset,
+    rechecked: Size.of(@rewound_from - 1),
+    has_damage: @is_segment_damaged,
   }
-
-  @place().fits_in(blocks)
 }
 
 internal spec fn Checkpoint.is_held_in(self, saved: [u8]) -> Bool {
   end = saved.size - 4
   end >= 0 and bytes.spells(saved[..end], self) and saved.le32(end) == checksum(saved[..end])
-}
-
-// The block that's due for its second check, if there's one.
-internal spec fn Checkpoint.rechecked_block(self, route: Route) -> Size? {
-  segment = try route.current()
-  if @place().is_second_check() { Size.of(segment * @segment_blocks + @offset) } else { none }
 }

@@ -96,6 +96,16 @@ test "a place outside its segment is refused, and so is going back by more than 
   expect Scrubber.restore(forged.encode(), 7, shape, options) fails :damaged
 }
 
+test "damage that's forged between passes starts a search in the next one" {
+  var forged = Checkpoint { ..progress_after(0), is_segment_damaged: true }
+  forged.route.steps = 8
+  var disks = SimulatedMirror(shape), patrol = Scrubber.restore(forged.encode(), 7, shape, options)
+  with Mirror = edit disks {
+    expect patrol.tick().completed_pass
+    expect Mirror.first_allocated.calls.map(call => call.args.start / 3) == [0, 1, 2, 3, 4, 6, 5]
+  }
+}
+
 fn tally_of(counts: [Int]) -> Tally {
   [reads, checked, overtaken, mended, unmended, lost, unverified, conflicts] =
     counts else panic("8 counts")

@@ -79,9 +79,10 @@ pub fn Scrubber.restore(
   }
 
   route = restored else fail :damaged
-  if not saved.has_place_on(route) or not saved.report.can_go_on(shape.blocks) { fail :damaged }
+  place = saved.place(Place(route, options.segment_blocks, shape.blocks))
+  if not place.is_possible() or not saved.report.can_go_on(shape.blocks) { fail :damaged }
 
-  overtaken: ProofOnly<Size?> = proof_only(saved.rechecked_block(route))
+  overtaken: ProofOnly<Size?> = proof_only(place.second_check_block())
   Scrubber {
     shape,
     options,
@@ -89,7 +90,7 @@ pub fn Scrubber.restore(
     report: saved.report,
     route,
     checker: Checker.restore(shape, overtaken),
-    place: saved.place(),
+    place,
   }
 }
 
@@ -100,7 +101,7 @@ spec fn Scrubber.is_saved_as(self, saved: Checkpoint) -> Bool {
     and saved.is_paused == @is_paused
     and saved.report == @report
     and saved.route.describes(@route)
-    and saved.place() == @place
+    and saved.place(@place) == @place
 }
 
 internal spec fn Options.has_layout_of(self, other: Options) -> Bool {

@@ -62,7 +62,7 @@ pub type Scrubber {
   pub readonly is_paused: Bool = false,
   pub readonly report: Report,
   route: Route,
-  place: Place = Place {},  // In the route's current segment.
+  place: Place,  // In the route's current segment.
   internal readonly checker: Checker,
 
   // How many more short ticks will wait. A checkpoint leaves this out, so a restore starts it
@@ -84,12 +84,13 @@ pub fn Scrubber.new(shape: Shape, options: Options = Options {}) -> Scrubber {
   claim result.is_between_passes() and not result.is_paused
   claim result.report.is_in_range(shape.blocks) and result.waits_left == 16
 
-  segments = shape.blocks.ceil_div(options.segment_blocks)
+  route = Route(shape.blocks.ceil_div(options.segment_blocks), options.region_segments)
   Scrubber {
     shape,
     options,
     report: Report { blocks: shape.blocks },
-    route: Route(segments, options.region_segments),
+    place: Place(route, options.segment_blocks, shape.blocks),
+    route,
     checker: Checker(shape),
   }
 }

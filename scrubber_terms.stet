@@ -33,8 +33,7 @@ spec fn is_safe_to_write(stamp: Stamp, bytes: [u8]) -> Bool {
 // Whether the latest pass has no more to do about one copy of a block.
 spec fn Scrubber.is_behind(self, disk: Size, block: Size) -> Bool {
   segment = block / @options.segment_blocks
-  is_read =
-    block < @unchecked().start or (block == @unchecked().start and disk < @checker.copies_read())
+  is_read = block < @place.block() or (block == @place.block() and disk < @checker.copies_read())
   @route.has_covered(segment) or (@route.current() == segment and is_read)
 }
 
@@ -85,26 +84,16 @@ spec fn is_called_free(block: Size) -> Bool {
 
 // The place.
 
-// How many blocks the route's current segment has, or 0 if there's none to check.
-spec fn Scrubber.segment_size(self) -> Int {
-  if not @route.is_finished() and @route.current() is some(segment) {
-    min(@options.segment_blocks, @shape.blocks - segment * @options.segment_blocks)
-  } else {
-    0
-  }
-}
-
-// Whether this is the current block of a pass that's under way.
-spec fn Scrubber.is_on(self, block: Size) -> Bool {
-  @place.offset < @segment_size() and @unchecked().start == block
-}
-
-// Whether the place is within its segment, and any check is of the current block. That's only its
-// second if the last check to end was of that block too, and was overtaken.
+// Whether the place is in the route's current segment, and any check is of the current block.
+// That's only its second if the last check to end was of that block too, and was overtaken.
 spec fn Scrubber.is_in_place(self) -> Bool {
-  @place.fits_in(@segment_size())
-    and (if @checker.check is some(check) { @is_on(check.stamp.block) })
-    and (if @place.is_second_check() { @checker.was_just_overtaken(@unchecked().start) })
+  require @route.segments == @shape.blocks.ceil_div(@options.segment_blocks)
+
+  segment = Place(@route, @options.segment_blocks, @shape.blocks)
+  (@place.start, @place.end) == (segment.start, segment.end)
+    and @place.is_possible()
+    and (if @checker.check is some(check) { @place.is_on(check.stamp.block) })
+    and (if @place.is_second_check() { @checker.was_just_overtaken(@place.block()) })
 }
 
 // The second promise about a bad copy, in checker_terms.stet, from one check to the next.
@@ -117,7 +106,7 @@ spec fn Scrubber.has_followed_up_since(self, earlier: Scrubber, findings: [Findi
 // Whether a copy is in a check that it hasn't passed, or in the block that's to be checked next, as
 // one is after an overtaken check or a restart.
 spec fn Scrubber.doubts(self, disk: Size, block: Size) -> Bool {
-  is_next = @checker.check is none and @is_on(block)
+  is_next = @checker.check is none and @place.is_on(block)
   disk < @shape.disks and (@checker.doubts(disk, block) or is_next)
 }
 

@@ -7,6 +7,10 @@ fn Scrubber.start_pass(edit self) {
   claim not @route.is_finished() and @is_between_passes()
 
   @route.restart()
+
+  // Only a forged checkpoint has damage between passes, and it's taken at its word.
+  first = Place(@route, @options.segment_blocks, @shape.blocks)
+  @place = Place { ..first, has_damage: @place.has_damage }
   @report.start_pass()
 }
 
@@ -36,27 +40,15 @@ fn Scrubber.step(edit self, edit findings: List<Finding>) -> Bool {
   has_block = @checker.check is not none
   if has_block { @read_next(edit findings) }
   prove @has_skipped_nothing_since(old self)
-  if @checker.check is none and @unchecked().is_empty() { @finish_segment() }
+  if @checker.check is none and @place.is_at_end() { @finish_segment() }
   has_block
-}
-
-// The blocks start..end.
-data Span { start: Size, end: Size }
-
-fn Span.is_empty(self) -> Bool { @start >= @end }
-
-// Returns the blocks of the current segment that are left, from the current block on.
-fn Scrubber.unchecked(self) -> Span {
-  segment = @route.current() else return Span { start: 0, end: 0 }
-  first = segment * @options.segment_blocks
-  Span { start: first + @place.offset, end: min(first + @options.segment_blocks, @shape.blocks) }
 }
 
 // Starts the checker on the segment's next allocated block, or else passes over the rest of it.
 fn Scrubber.find_block(edit self) {
   proved require @checker.check is none and not @route.is_finished()
   claim @has_skipped_nothing_since(old self)
-  claim if (old self).unchecked().is_empty() {
+  claim if (old @place).is_at_end() {
     identical(self, old self)
   } else {
     @is_further_than(old self)
@@ -69,13 +61,12 @@ fn Scrubber.find_block(edit self) {
   // The type claims this too, but the proofs that read through `step` need it said here.
   claim @is_in_place()
 
-  span = @unchecked()
-  if span.is_empty() { return }
-  if Mirror.first_allocated(span.start, span.end) is some(stamp) {
+  if @place.is_at_end() { return }
+  if Mirror.first_allocated(@place.block(), @place.end) is some(stamp) {
     @checker.start(stamp)
-    @place.offset += stamp.block - span.start
+    @place.offset = stamp.block - @place.start
   } else {
-    @place.offset += span.end - span.start
+    @place.offset = @place.end - @place.start
   }
 }
 
@@ -92,7 +83,7 @@ fn Scrubber.read_next(edit self, edit findings: List<Finding>) {
   // After an overtaken check, the block is either the next to be checked or named as unverified.
   claim if old @checker.check is some(check) {
     spec is_given_up = (any Checker.read_next returned some(verdict) { verdict.is_overtaken })
-      and @unchecked().start != check.stamp.block
+      and @place.block() != check.stamp.block
     checker.count_unverified(findings) == checker.count_unverified(old findings) + Int(is_given_up)
       and if is_given_up { findings.last() == :unverified(check.stamp.block) }
   }
@@ -109,14 +100,14 @@ fn Scrubber.read_next(edit self, edit findings: List<Finding>) {
   @report.count_read(outcome)
   verdict = outcome else return
   if verdict.is_overtaken and @place.is_second_check() {
-    findings.push(:unverified(@unchecked().start))
+    findings.push(:unverified(@place.block()))
   }
 
   @place.end_check(verdict)
 }
 
 fn Scrubber.finish_segment(edit self) {
-  proved require @checker.check is none and @unchecked().is_empty()
+  proved require @checker.check is none and @place.is_at_end()
   claim @has_skipped_nothing_since(old self)
   claim @route.is_finished() or @is_further_than(old self)
 
@@ -126,5 +117,5 @@ fn Scrubber.finish_segment(edit self) {
   }
 
   @route.advance(@place.has_damage)
-  @place = Place {}
+  @place = Place(@route, @options.segment_blocks, @shape.blocks)
 }
