@@ -24,7 +24,7 @@ pub table Verdict      | found_damage: Bool | is_overtaken: Bool {
   overtaken_in_mending | true               | true
 }
 
-// How one copy read.
+// What a read showed of one copy.
 type Reading =
   | bad          // It couldn't be read, or failed the checksum.
   | good         // It passed, and is the same as any copy that had passed before.

@@ -16,7 +16,6 @@ pub fn scrub_shared(edit patrol: Scrubber, edit shared: SharedMirror, events: [E
   // that its block has at that moment. And nobody has written or freed the block since it got the
   // stamp that the copy was tested against, even with the same bytes.
   claim before note_overwrite(disk, stamp, _, _) { checker.read_copy(disk, stamp, _) returned :bad }
-
   claim before note_overwrite(_, stamp, bytes, _) { crc.crc32c(0, bytes) == stamp.checksum }
   claim before note_overwrite(_, _, _, is_latest) { is_latest }
 
