@@ -22,12 +22,10 @@ They hold across restarts too. After a crash, the pass is the work up to its che
 - A search reads again what the pass had already covered nearby, since the damage may be newer than that. So it can name a block as unverified, and count it, again.
 - Once a search has finished with a damaged region, the pass doesn't return to it. Later damage there waits for the next pass.
 - Damage that an earlier pass met is searched around again.
-- The report's text gives the latest pass's unverified blocks and then its conflicts, each only if there are any, as in ", 2 unverified, 1 in conflict".
+- The report counts for the latest pass and for all passes. Its text gives the latest pass's unverified blocks and then its conflicts, each only if there are any, as in ", 2 unverified, 1 in conflict".
 - With `whole_checks` on, a tick with too few reads left for a check ends even if the pass has only free blocks to go.
-- If a restart cuts a check short, its reads stay counted, but it doesn't count as a check or as overtaken, and what it saw starts no search.
+- A short tick that waits doesn't start a pass. One that doesn't wait works on a single check: the one that's under way, or else the next.
+- A tick with room for a whole check starts the count of 16 short ticks again, and so does a restore. Nothing else does. A paused tick, or one with no reads, isn't counted.
+- A checkpoint may be restored many times.
+- If a restart cuts a check short, its reads stay counted, but it doesn't count as a check or as overtaken, and what it saw starts no search. A second check that starts over is still the second.
 - Bytes with the right checksum, mirror and layout are still refused as damaged if no scrubber could go on from them, as with a place outside the mirror, or a count that's negative or has reached 2^62.
-- Mends don't count against the read budget.
-- Foreground traffic may starve the scrubber, since the budget comes first.
-- A block that's allocated during a pass may wait for the next one. Until then, it may be called covered though it wasn't read.
-- A lost block's copies are left as they are, for whoever tries to recover them.
-- A tick ends when it completes a pass. The caller decides when the next starts, by ticking again.
