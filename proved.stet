@@ -2,7 +2,7 @@
 import crc
 import ./checker { Checker, Finding, Verdict }
 import ./mirror { Mirror, Stamp }
-import ./scrubber { Options, Scrubber, Tick }
+import ./scrubber { Options, Scrubber }
 
 // Makes one whole check. A scrubber makes the same calls, however it spreads them over ticks.
 pub fn check_block(edit reader: Checker, stamp: Stamp) -> (Verdict, List<Finding>) {
@@ -40,18 +40,9 @@ pub fn check_block(edit reader: Checker, stamp: Stamp) -> (Verdict, List<Finding
   }
 }
 
+// `run_pass` and `tick_with_room` each match on a call. With a shared helper, the prover reads the
+// body of `tick` in place of its claims, and `run_pass` runs out of steps.
 pub type Call = tick(Size) | pause | resume
-
-// A pause or a resume gives an empty tick.
-fn make_call(edit patrol: Scrubber, call: Call) -> Tick {
-  match call {
-    :tick(foreground) => return patrol.tick(foreground)
-    :pause => patrol.pause()
-    :resume => patrol.resume()
-  }
-
-  Tick {}
-}
 
 pub type Event =
   | call(Call)
@@ -124,11 +115,13 @@ pub fn run_pass(edit patrol: Scrubber, mirror_number: Int, events: [Event]) -> L
     invariant if has_no_crash { patrol.doubts_what_failed(findings) }
 
     match event {
-      :call(call) => {
-        tick = make_call(edit patrol, call)
+      :call(:tick(foreground)) => {
+        tick = patrol.tick(foreground)
         findings.extend(tick.findings)
         if tick.completed_pass { return findings }
       }
+      :call(:pause) => patrol.pause()
+      :call(:resume) => patrol.resume()
       :restart(options) => patrol = restarted(patrol, mirror_number, options)
       :save => saved = patrol
       :crash(options) => patrol = restarted(saved, mirror_number, options)
@@ -181,7 +174,11 @@ pub fn tick_with_room(edit patrol: Scrubber, foreground: Size, calls: [Call]) {
   for at, call in calls {
     invariant patrol.waits_left >= 16 - count_short(calls[..at], old patrol)
 
-    _ = make_call(edit patrol, call)
+    match call {
+      :tick(traffic) => _ = patrol.tick(traffic)
+      :pause => patrol.pause()
+      :resume => patrol.resume()
+    }
   }
 }
 

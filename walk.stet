@@ -36,6 +36,10 @@ fn Scrubber.step(edit self, edit findings: List<Finding>) -> Bool {
   claim if not result { old @checker.check is none and @checker.check is none }
   claim @checker.check is none or @checker.copies_read() == (old @checker).copies_read() + 1
 
+  // The type claims this too, but the proofs that read through a step need it said here, and of
+  // `find_block` and `read_next`.
+  claim @is_in_place()
+
   if @checker.check is none { @find_block() }
   has_block = @checker.check is not none
   if has_block { @read_next(edit findings) }
@@ -57,8 +61,6 @@ fn Scrubber.find_block(edit self) {
   claim @keeps_doubts_of(old self, [])
   claim @checker.has_noted_nothing()
   claim if @checker.check is some(check) { (old @checker).was_given(check.stamp) }
-
-  // The type claims this too, but the proofs that read through `step` need it said here.
   claim @is_in_place()
 
   if @place.is_at_end() { return }
@@ -73,6 +75,7 @@ fn Scrubber.find_block(edit self) {
 fn Scrubber.read_next(edit self, edit findings: List<Finding>) {
   claim @has_skipped_nothing_since(old self)
   claim @is_further_than(old self)
+  claim @is_in_place()
 
   // Only real damage marks the segment for a search, and nothing here clears the mark.
   claim @place.has_damage
@@ -92,9 +95,6 @@ fn Scrubber.read_next(edit self, edit findings: List<Finding>) {
   claim @checker.keeps_endings_of(old @checker) and every finding in findings {
     (old findings).has(finding) or @checker.has_tried_twice(old @checker, finding)
   }
-
-  // This is here for the same reason as in `find_block`.
-  claim @is_in_place()
 
   outcome = @checker.read_next(edit findings)
   @report.count_read(outcome)
